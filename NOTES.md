@@ -1,0 +1,15 @@
+# Notes
+
+## Open questions
+- **How much padding is fair?** SPEC.md accepts any declared padding, so a collector that calls all of its garbage padding passes. The verdict prints the padding's size, for the marker to see. Should an exercise be able to limit it?
+- **What is a path to garbage?** By definition, no root leads to it. Its path starts at the head of its dead structure, or at the live data that holds its old address.
+- **Which orders can an exercise require?** SPEC.md names none. There are four: unmoved, sliding, breadth-first and depth-first. None of them forbids gaps between the survivors.
+
+## Rules that must always hold
+1. A correct collection passes, whatever addresses it chose, unless the exercise requires an order.
+2. A collection that changes what the roots lead to, in data or in references, fails.
+3. Objects are paired one to one, so duplicating or merging them always fails.
+4. A heap passes only if each of its bytes is live, free or declared padding, exactly once.
+5. A failure always says what's wrong, and each path that it gives is a shortest one.
+6. No image, however damaged, crashes the judge or takes it much more than linear time.
+7. Every generated heap is a valid exercise, and the same options give the same heap.
