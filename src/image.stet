@@ -1,0 +1,106 @@
+// The file that holds a heap. Every number is little-endian.
+//
+//   8 bytes   "HEAPIMG1"
+//   u64       the address of the heap's first byte
+//   4 x u32   the heap's size in bytes, and the counts of roots, free ranges and padding ranges
+//   u64 each  the roots
+//   2 x u32   for each free range, and then each padding range, its offset in the heap and its size
+//   the rest  the heap's bytes
+//
+// This module only checks that the parts fit. What's in the heap is src/heap.stet's job.
+
+// The file comes from a program with bugs in it, so nothing in it may crash the reader.
+must not panic
+
+pub const word_size = 8
+pub const null: u64 = 0
+pub const max_heap_size = (1 << 32) - 1
+
+const magic = "HEAPIMG1"
+const preamble_size = 32
+
+// A position in a heap, or a size, in bytes.
+pub type Offset = Int where 0 <= it <= max_heap_size
+
+pub data Range { start: u32, size: u32 }
+
+pub data Image {
+  base: u64,
+  roots: List<u64> = [],
+  free: List<Range> = [],
+  padding: List<Range> = [],
+  bytes: List<u8> = [],
+}
+
+pub type Malformed =
+  | not_an_image
+  | wrong_size(declared: Int, found: Int)
+  | bad_base(u64)
+  | range_outside(Range)
+
+Malformed is Shown {
+  fn text(self) -> Text {
+    match self {
+      :not_an_image => "it doesn't begin with a {magic} preamble"
+      :wrong_size(declared, found) => "its counts add up to {declared} bytes, but it has {found}"
+      :bad_base(base) =>
+        "its base, {hex(base)}, must be a nonzero multiple of 8 with room for the heap above it"
+      :range_outside(range) =>
+        "the range of {range.size} bytes at offset {range.start} runs past the end of the heap"
+    }
+  }
+}
+
+pub fn hex(address: u64) -> Text { "0x{address.hex(1)}" }
+
+pub fn Range.end(self) -> Int { Int(@start) + Int(@size) }
+
+// Takes the file, so that its buffer can become the heap without a second copy in memory.
+pub fn decode(take file: List<u8>) -> Image fails Malformed {
+  if file.size < preamble_size or not file.starts_with(magic) { fail :not_an_image }
+  base = file.load_le64(8)
+  heap_size = file.load_le32(16)
+  free_at = preamble_size + word_size * Int(file.load_le32(20))
+  padding_at = free_at + word_size * Int(file.load_le32(24))
+  heap_at = padding_at + word_size * Int(file.load_le32(28))
+  if file.size != heap_at + heap_size { fail :wrong_size(heap_at + heap_size, file.size) }
+  if base == null or base % word_size != 0 or base > u64.max_value() - heap_size {
+    fail :bad_base(base)
+  }
+
+  roots = file[preamble_size..free_at].load_le64s(root => root)
+  free = decode_ranges(file[free_at..padding_at], heap_size)
+  padding = decode_ranges(file[padding_at..heap_at], heap_size)
+  file.remove_range(0, heap_at)
+  Image { base, roots, free, padding, bytes: file }
+}
+
+fn decode_ranges(table: [u8], heap_size: Offset) -> List<Range> fails Malformed {
+  var ranges = List<Range>()
+  for index in 0..table.size / word_size {
+    at = index * word_size
+    range = Range { start: table.load_le32(at), size: table.load_le32(at + 4) }
+    if range.end() > heap_size { fail :range_outside(range) }
+    ranges.push(range)
+  }
+
+  ranges
+}
+
+// Returns none if the heap's size or one of the counts is too large for the format.
+pub fn encode(image: Image) -> List<u8>? {
+  var file = copy magic.bytes
+  file.put_le64(image.base)
+  for count in [image.bytes.size, image.roots.size, image.free.size, image.padding.size] {
+    file.put_le32(try u32.of(count))
+  }
+
+  for root in image.roots { file.put_le64(root) }
+  for range in image.free + image.padding {
+    file.put_le32(range.start)
+    file.put_le32(range.size)
+  }
+
+  file.extend(image.bytes)
+  file
+}
