@@ -1,0 +1,62 @@
+// Checks that each byte of a heap belongs to exactly one block.
+import ./image { Range }
+
+pub type Owner = object | free | padding
+
+pub data Block { range: Range, owner: Owner }
+
+// Each case has the bytes that are wrong.
+pub type Flaw = gap(Range) | overlap(Range, first: Block, second: Block)
+
+pub spec fn owner_count(blocks: [Block], byte: Int) -> Int {
+  blocks.count(block => block.range.start <= byte < block.range.start + block.range.size)
+}
+
+// Returns the bytes that have no owner or several, in address order.
+pub fn audit(blocks: [Block], heap_size: u32) -> List<Flaw> {
+  require every block in blocks { block.range.size > 0 and block.range.end() <= heap_size }
+  require every i in 1..blocks.size { blocks[i - 1].range.start <= blocks[i].range.start }
+  claim result.is_empty() == every byte in 0..Int(heap_size) { owner_count(blocks, byte) == 1 }
+
+  var flaws = List<Flaw>()
+  var covered: u32 = 0  // Where the blocks so far end.
+  var furthest = 0      // Which of them ends there.
+  spec var bad_byte = 0
+  for index, block in blocks {
+    invariant covered <= heap_size
+    invariant if flaws.is_empty() {
+      every byte: Int {
+        owner_count(blocks[..index], byte) == Int(0 <= byte < covered)
+      }
+    } else {
+      0 <= bad_byte < heap_size and owner_count(blocks, bad_byte) != 1
+    }
+
+    start = block.range.start
+    end = start + block.range.size
+    if flaws.is_empty() {
+      spec bad_byte = Int(min(start, covered))
+      prove owner_count(blocks, bad_byte)
+        == owner_count(blocks[..index], bad_byte) + owner_count(blocks[index..], bad_byte)
+    }
+
+    if start > covered {
+      prove every later in blocks[index..] { later.range.start >= start }
+      prove owner_count(blocks[index..], covered) == 0
+      flaws.push(:gap(Range { start: covered, size: start - covered }))
+    } else if start < covered {
+      prove owner_count(blocks[index..], start) >= 1
+      shared = Range { start, size: min(end, covered) - start }
+      flaws.push(:overlap(shared, blocks[furthest], block))
+    }
+
+    if end > covered { (covered, furthest) = (end, index) }
+  }
+
+  if covered < heap_size {
+    prove if flaws.is_empty() { owner_count(blocks, covered) == 0 }
+    flaws.push(:gap(Range { start: covered, size: heap_size - covered }))
+  }
+
+  flaws
+}
