@@ -2,7 +2,9 @@
 import cli
 import io
 import system
+import ./heap { Heap }
 import ./image
+import ./listing
 
 // Judges a garbage collector by its heap images from before and after a collection.
 type Command =
@@ -15,12 +17,14 @@ data Trouble { message: Text }
 
 const exit_trouble: u8 = 2
 
+fn read_heap(file: cli.File) -> Heap { Heap(image.decode(io.read(file.path()))) }
+
 fn show(file: cli.File) -> u8 {
-  found = image.decode(io.read(file.path())) catch image.Malformed(why) {
+  found = read_heap(file) catch image.Malformed(why) {
     fail Trouble { message: "{file.text()} isn't a heap image: {why}" }
   }
 
-  Console.print("heap of {found.bytes.size.with_noun("byte")} at {image.hex(found.base)}")
+  listing.write(found, line => Console.print(line))
   0
 }
 

@@ -1,5 +1,6 @@
 // These tests run the real main on a simulated machine.
 import server/scenarios { CommandResult, run_command, write_file }
+import ./sketch { sketch }
 
 fn with_tool(scene: fn()) {
   scenarios.run(main, autostart: false, files: [("junk", "?")], scene)
@@ -15,8 +16,19 @@ fn trouble(message: Str) -> CommandResult {
 
 test "show lists an image, or says why it can't" with scenarios {
   with_tool(() => {
-    write_image("empty", image.Image { base: 0x1000 })
-    expect run_command("show empty") == CommandResult { stdout: "heap of 0 bytes at 0x1000\n" }
+    write_image("heap", sketch(0x1000, "a - | a>b,b+8 pad:8 junk:8 !b= free:1"))
+    listed = """
+      heap of 57 bytes at 0x1000
+      roots[0] = 0x1000
+      roots[1] = null
+      0x1000 object .0=0x1030 .1=0x1038(stray) data=61
+      0x1020 padding, 8 bytes
+      0x1030 object marked
+      0x1038 free, 1 byte
+      no owner: 8 bytes at 0x1028
+
+      """
+    expect run_command("show heap") == CommandResult { stdout: listed }
     expect run_command("show absent") == trouble(`"absent": no such file or folder`)
     expect run_command("show junk")
       == trouble("junk isn't a heap image: it doesn't begin with a HEAPIMG1 preamble")

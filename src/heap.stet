@@ -1,0 +1,143 @@
+// Reads an image's heap as a graph of objects.
+//
+// The bytes that aren't declared free or padding are read as objects, one after another. So objects
+// never overlap each other, and however damaged a heap is, no byte is read as part of two.
+import ./coverage { Block, Flaw }
+import ./header { Header }
+import ./image { Image, Offset, Range, null, word_size }
+import ./start_index { StartIndex }
+
+// An object's position in its heap's list of objects, which is in address order.
+pub type Id = u32
+
+pub data Object {
+  offset: u32,
+  header: Header,
+  first_field: u32,  // Where its references start in Heap.fields.
+  fingerprint: u64,  // A hash of its shape and data, which don't change when it moves.
+}
+
+// What a reference leads to. A stray one is neither null nor the address of an object.
+pub type Target = null | object(Id) | stray
+
+// A place that holds a reference.
+pub type Slot = root(u32) | field(holder: Id, index: u16)
+
+pub type Heap {
+  pub readonly image: Image,
+  pub readonly objects: List<Object>,
+  pub readonly roots: List<Target>,
+  pub readonly blocks: List<Block>,  // The objects and the declared ranges, in address order.
+  pub readonly flaws: List<Flaw>,
+  fields: List<Target>,
+  starts: StartIndex,
+}
+
+pub fn Heap.new(take image: Image) -> Heap {
+  (blocks, objects) = scan(image)
+  var heap = Heap {
+    flaws: coverage.audit(blocks, u32(image.bytes.size)),
+    starts: StartIndex(objects.map(object => object.offset), image.bytes.size),
+    roots: [],
+    fields: [],
+    image,
+    objects,
+    blocks,
+  }
+
+  var fields = List<Target>()
+  for id, object in heap.objects {
+    for index in 0..object.header.field_count {
+      fields.push(heap.resolve(heap.address_in(:field(Id(id), index))))
+    }
+  }
+
+  heap.fields = fields
+  heap.roots = heap.image.roots.map(address => heap.resolve(address))
+  heap
+}
+
+fn declared_blocks(image: Image) -> List<Block> {
+  var blocks = image.free.map(range => Block { range, owner: :free })
+    + image.padding.map(range => Block { range, owner: :padding })
+  blocks.retain(block => block.range.size > 0)
+  blocks.sort_by_int(block => block.range.start)
+  blocks
+}
+
+fn scan(image: Image) -> (List<Block>, List<Object>) {
+  declared = declared_blocks(image)
+  var blocks = List<Block>(), objects = List<Object>()
+  var at = 0, next_declared = 0, field_total: u32 = 0
+  while at < image.bytes.size or next_declared < declared.size {
+    if declared.get(next_declared) is some(block) and block.range.start <= at {
+      blocks.push(block)
+      next_declared += 1
+      at = max(at, block.range.end())
+    } else if header_at(image.bytes, at) is some(found) {
+      offset = u32(at)
+      fingerprint = fingerprint_of(found, image.bytes[at + found.data_start()..][..found.data_size])
+      blocks.push(Block { range: Range { start: offset, size: u32(found.size()) }, owner: :object })
+      objects.push(Object { offset, header: found, first_field: field_total, fingerprint })
+      field_total += found.field_count
+      at += found.size()
+    } else {
+      // Nothing owns this byte. The audit reports it, and the next word may start an object again.
+      at = min((at + 1).round_up(word_size), image.bytes.size)
+    }
+  }
+
+  (blocks, objects)
+}
+
+// Returns none unless there's an aligned header here, whose object ends inside the heap.
+fn header_at(bytes: [u8], at: Int) -> Header? {
+  if at % word_size != 0 { return none }
+  found = try header.decode(try bytes.le64(at))
+  if found.size() <= bytes.size - at { found } else { none }
+}
+
+fn fingerprint_of(shape: Header, contents: [u8]) -> u64 {
+  var hash = mix(Header { ..shape, mark: 0 }.encode())
+  for word in contents.chunks(word_size) { hash = mix(hash ^ word.load_le64_padded()) }
+  hash
+}
+
+fn mix(word: u64) -> u64 {
+  product = word *% 0x9E37_79B9_7F4A_7C15
+  product ^ (product >> 32)
+}
+
+// Returns none if the address is outside the heap.
+pub fn Heap.offset_of(self, address: u64) -> Offset? {
+  is_inside = address >= @image.base and address - @image.base < u64(@image.bytes.size)
+  if is_inside { Int(address - @image.base) } else { none }
+}
+
+pub fn Heap.resolve(self, address: u64) -> Target {
+  if address == null { return :null }
+  offset = @offset_of(address) else return :stray
+  if @starts.has(offset) and @starts.last_up_to(offset) is some(id) { :object(id) } else { :stray }
+}
+
+pub fn Heap.address_at(self, offset: u32) -> u64 { @image.base + offset }
+
+pub fn Heap.address_of(self, id: Id) -> u64 { @address_at(@objects[id].offset) }
+
+pub fn Heap.address_in(self, slot: Slot) -> u64 {
+  match slot {
+    :root(index) => @image.roots[index]
+    :field(holder, index) =>
+      @image.bytes.load_le64(Int(@objects[holder].offset) + word_size * (1 + Int(index)))
+  }
+}
+
+pub fn Heap.fields_of(self, id: Id) -> [Target] {
+  object = @objects[id]
+  @fields[object.first_field..][..object.header.field_count]
+}
+
+pub fn Heap.data_of(self, id: Id) -> [u8] {
+  object = @objects[id]
+  @image.bytes[Int(object.offset) + object.header.data_start()..][..object.header.data_size]
+}
