@@ -1,5 +1,5 @@
 // These tests run the real main on a simulated machine.
-import server/scenarios { CommandResult, run_command, write_file }
+import server/scenarios { CommandResult, read_file_bytes, run_command, write_file }
 import ./sketch { sketch }
 
 fn with_tool(scene: fn()) {
@@ -32,5 +32,14 @@ test "show lists an image, or says why it can't" with scenarios {
     expect run_command("show absent") == trouble(`"absent": no such file or folder`)
     expect run_command("show junk")
       == trouble("junk isn't a heap image: it doesn't begin with a HEAPIMG1 preamble")
+  })
+}
+
+test "generate writes the heap that its options describe" with scenarios {
+  with_tool(() => {
+    expect run_command("generate out --shape ring --objects 5 --seed 9") == CommandResult {}
+    expect read_file_bytes("out") == image.encode(generate.heap(:ring, 5, 9))
+    expect run_command("generate out --objects 30000001").exit_code == 2
+    expect run_command("generate absent/out").exit_code == 2
   })
 }
