@@ -32,6 +32,8 @@ pub type Heap {
   fields: List<Target>,
   starts: StartIndex,
 }
+  claim @flaws.is_empty()
+    == every byte in 0..@image.bytes.size { coverage.owner_count(@blocks, byte) == 1 }
 
 pub fn Heap.new(take image: Image) -> Heap {
   (blocks, objects) = scan(image)

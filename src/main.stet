@@ -5,12 +5,14 @@ import system
 import ./generate
 import ./heap { Heap }
 import ./image
+import ./judge
 import ./listing
 
 // Judges a garbage collector by its heap images from before and after a collection.
 type Command =
-  | generate(out: cli.File, Recipe)  // write an awkward heap for a collector to collect
-  | show(image: cli.File)            // list what's in an image
+  | generate(out: cli.File, Recipe)           // write an awkward heap for a collector to collect
+  | check(before: cli.File, after: cli.File)  // judge a collection
+  | show(image: cli.File)                     // list what's in an image
 
 data Recipe {
   shape: generate.Shape = :mixed,       // what makes it awkward
@@ -24,6 +26,7 @@ Recipe is cli.Cli { shape as "--shape" }
 // A reason that the command couldn't do its job, as opposed to a verdict.
 data Trouble { message: Text }
 
+const exit_failed: u8 = 1
 const exit_trouble: u8 = 2
 
 fn read_heap(file: cli.File) -> Heap { Heap(image.decode(io.read(file.path()))) }
@@ -33,6 +36,32 @@ fn write_exercise(out: cli.File, recipe: Recipe) -> u8 {
   file = image.encode(exercise) else panic("ObjectCount keeps the heap within the format's limits")
   io.save_or_print(out.path(), add => add(file))
   0
+}
+
+fn read_exercise(file: cli.File) -> Heap {
+  before = read_heap(file) catch image.Malformed(why) {
+    fail Trouble { message: "{file.text()} isn't a heap image: {why}" }
+  }
+
+  judge.check_exercise(before) catch why {
+    fail Trouble { message: "{file.text()} can't start an exercise: {why.message}" }
+  }
+
+  before
+}
+
+fn check(before_file: cli.File, after_file: cli.File) -> u8 {
+  before = read_exercise(before_file)
+
+  // The collector wrote this one, so if it's malformed, that's a verdict.
+  after = read_heap(after_file) catch image.Malformed(why) {
+    Console.print("FAIL: the returned file isn't a heap image: {why}")
+    return exit_failed
+  }
+
+  is_correct = judge.decide(before, after) is :correct(_)
+  Console.print(if is_correct { "PASS" } else { "FAIL" })
+  if is_correct { 0 } else { exit_failed }
 }
 
 fn show(file: cli.File) -> u8 {
@@ -47,6 +76,7 @@ fn show(file: cli.File) -> u8 {
 fn run(command: Command) -> u8 {
   match command {
     :generate(out, recipe) => write_exercise(out, recipe)
+    :check(before, after) => check(before, after)
     :show(file) => show(file)
   }
 }

@@ -43,3 +43,28 @@ test "generate writes the heap that its options describe" with scenarios {
     expect run_command("generate absent/out").exit_code == 2
   })
 }
+
+test "check exits with 0 for a pass and 1 for a failure" with scenarios {
+  with_tool(() => {
+    write_image("before", sketch(0x1000, "a | dead a>b b"))
+    write_image("after", sketch(0x2000, "a | b pad:8 a>b free:24"))
+    expect run_command("check before after") == CommandResult { stdout: "PASS\n" }
+    expect run_command("check before before") == CommandResult { exit_code: 1, stdout: "FAIL\n" }
+    expect run_command("check before junk") == CommandResult {
+      exit_code: 1,
+      stdout: "FAIL: the returned file isn't a heap image: it doesn't begin with a HEAPIMG1 preamble\n",
+    }
+  })
+}
+
+test "check gives no verdict if the exercise is bad or a file can't be read" with scenarios {
+  with_tool(() => {
+    write_image("good", sketch(0x1000, "a | a"))
+    write_image("stray", sketch(0x1000, "a+8 | a"))
+    expect run_command("check good absent") == trouble(`"absent": no such file or folder`)
+    expect run_command("check junk good")
+      == trouble("junk isn't a heap image: it doesn't begin with a HEAPIMG1 preamble")
+    expect run_command("check stray good")
+      == trouble("stray can't start an exercise: a reference doesn't lead to an object")
+  })
+}

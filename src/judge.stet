@@ -1,0 +1,45 @@
+// Decides whether a collection was correct.
+import ./coverage
+import ./heap { Heap }
+import ./pairing { Pairing }
+import ./walk { Walk }
+
+// The reason that a heap can't be the start of an exercise.
+pub table Unfit | message: Str {
+  bad_coverage  | "some bytes have no owner, or more than one"
+  stray         | "a reference doesn't lead to an object"
+  marked        | "an object is marked"
+}
+
+pub fn check_exercise(before: Heap) fails Unfit {
+  if not before.flaws.is_empty() { fail :bad_coverage }
+  if before.roots.has(:stray) { fail :stray }
+  for id, object in before.objects {
+    if before.fields_of(u32(id)).has(:stray) { fail :stray }
+    if object.header.mark != 0 { fail :marked }
+  }
+}
+
+pub type Verdict = correct(Pairing) | roots_changed | incorrect(Walk)
+
+pub fn decide(before: Heap, after: Heap) -> Verdict {
+  // What the roots lead to hasn't changed.
+  claim if result is :correct(pairing) { walk.is_faithful(before, after, pairing) }
+
+  // Each object in the returned heap stands for one from before.
+  claim if result is :correct(pairing) {
+    pairing.backward.size == after.objects.size and not pairing.backward.has(none)
+  }
+
+  // No byte is leaked, or could be handed out while it's in use.
+  claim if result is :correct(_) {
+    every byte in 0..after.image.bytes.size { coverage.owner_count(after.blocks, byte) == 1 }
+  }
+
+  if before.roots.size != after.roots.size { return :roots_changed }
+  walked = Walk(before, after)
+  is_correct = walked.differences.is_empty()
+    and after.flaws.is_empty()
+    and not walked.pairing.backward.has(none)
+  if is_correct { :correct(walked.pairing) } else { :incorrect(walked) }
+}

@@ -1,0 +1,60 @@
+import ./image { Image, Range }
+import ./sketch { sketch }
+
+fn passes(before: Str, after: Str) -> Bool {
+  decide(Heap(sketch(0x1000, before)), Heap(sketch(0x2000, after))) is :correct(_)
+}
+
+test "survivors may be anywhere, with any free space and padding around them" {
+  before = "a - a | dead>a a>b,c,- b>c c>a,c"
+  expect passes(before, "a - a | a>b,c,- b>c c>a,c")
+  expect passes(before, "a - a | free:5 pad:3 c>a,c pad:8 a>b,c,- free:0 b>c free:1")
+  expect passes("- | a", "- |") and passes("|", "| free:8")
+}
+
+test "twins may trade places, but can't be merged, and one object can't become twins" {
+  expect passes("a b | a=x b=x", "b a | a=x b=x")
+  expect not passes("a b | a=x b=x", "a a | a=x")
+  expect not passes("a a | a=x", "a b | a=x b=x")
+
+  // Unrolling a cycle, or rolling one up, leaves every path's data as it was.
+  expect not passes("a | a=x>a", "a | a=x>b b=x>a")
+  expect not passes("a | a=x>b b=x>a", "a | a=x>a")
+}
+
+test "any other change fails" {
+  expect passes("a - | a>b,- b", "a - | a>b,- b")
+  expect not passes(
+    "a - | a>b,- b",
+    each(
+      "- a | a>b,- b",
+      "a | a>b,- b",
+      "a - - | a>b,- b",
+      "a - | a>-,b b",
+      "a - | a>b,b b",
+      "a - | a>b b",
+      "a - | a>b,- b=c",
+      "a - | a>b,- b=bb",
+      "a - | a>b,- !b",
+      "a - | a>b+1,- b",
+      "a - | a>b,- b dead",
+      "a - | a>b,- b junk:1",
+    ),
+  )
+}
+
+test "a byte with two owners fails, and the padding after an object's data is the object's" {
+  before = Heap(sketch(0x1000, "a | a"))
+  var after = sketch(0x1000, "a | a free:8")
+  after.bytes[15] = 0xFF
+  expect decide(before, Heap(after)) is :correct(_)
+  extra = each(Range { start: 15, size: 1 }, Range { start: 16, size: 8 })
+  expect decide(before, Heap(Image { ..after, padding: [extra] })) is :incorrect(_)
+}
+
+test "an exercise has to start from a sound heap" {
+  expect check_exercise(Heap(sketch(8, "a | a>b b dead>a free:8"))) succeeds
+  expect check_exercise(Heap(sketch(8, "a | a junk:8"))) fails :bad_coverage
+  expect check_exercise(Heap(sketch(8, each("a+8 | a", "| a>1")))) fails :stray
+  expect check_exercise(Heap(sketch(8, "a | !a"))) fails :marked
+}

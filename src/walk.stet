@@ -1,0 +1,159 @@
+// Walks two heaps together from their roots, breadth first, and pairs the objects that it meets.
+//
+// The roots and fields are in a fixed order, so there's only one pairing that could be right, and
+// no search is needed. The walk notes each difference, and doesn't go past a reference that
+// differs.
+import ./heap { Heap, Id, Slot, Target }
+import ./pairing { Pairing }
+
+// Each case names a place in the heap from before the collection.
+pub type Difference = reference(Slot) | contents(Id) | mark(Id)
+
+pub type Walk {
+  pub readonly pairing: Pairing,
+  pub readonly differences: List<Difference> = [],
+  pub readonly met: List<Id> = [],  // The paired objects from before, in the order they were met.
+  visited: Size = 0,                // How many of them have been compared with their partners.
+}
+
+// Whether two references are both null, or lead to partners.
+pub spec fn agree(pairing: Pairing, was: Target, now: Target) -> Bool {
+  match was {
+    :null => now is :null
+    :object(original) => now is :object(survivor)
+      and original < pairing.forward.size
+      and pairing.forward[original] == survivor
+    :stray => false
+  }
+}
+
+pub spec fn all_agree(pairing: Pairing, was: [Target], now: [Target]) -> Bool {
+  was.size == now.size and every i in 0..was.size { agree(pairing, was[i], now[i]) }
+}
+
+pub spec fn is_intact(before: Heap, after: Heap, pairing: Pairing, original: Id) -> Bool {
+  original < pairing.forward.size
+    and pairing.forward[original] is some(survivor)
+    and after.objects[survivor].header.mark == 0
+    and before.data_of(original) == after.data_of(survivor)
+    and all_agree(pairing, before.fields_of(original), after.fields_of(survivor))
+}
+
+// Whether the roots agree and each paired object is intact. Then all that's reachable is paired
+// too.
+pub spec fn is_faithful(before: Heap, after: Heap, pairing: Pairing) -> Bool {
+  all_agree(pairing, before.roots, after.roots) and every original: Id {
+    if is_paired(pairing, original) { is_intact(before, after, pairing, original) }
+  }
+}
+
+spec fn is_paired(pairing: Pairing, original: Id) -> Bool {
+  original < pairing.forward.size and pairing.forward[original] is not none
+}
+
+// Whether a later walk has all the pairs of an earlier one, and has met each of its new ones.
+spec fn continues(earlier: Walk, later: Walk) -> Bool {
+  later.pairing.forward.size == earlier.pairing.forward.size
+    and later.pairing.backward.size == earlier.pairing.backward.size
+    and later.met.size >= earlier.met.size
+    and later.differences.size >= earlier.differences.size
+    and (every i in 0..earlier.met.size { later.met[i] == earlier.met[i] })
+    and every original: Id {
+      if is_paired(earlier.pairing, original) {
+        later.pairing.forward[original] == earlier.pairing.forward[original]
+      } else if is_paired(later.pairing, original) {
+        later.met.has(original)
+      } else {
+        true
+      }
+    }
+}
+
+pub fn Walk.new(before: Heap, after: Heap) -> Walk {
+  require before.roots.size == after.roots.size
+  claim result.pairing.backward.size == after.objects.size
+  claim if result.differences.is_empty() { is_faithful(before, after, result.pairing) }
+
+  var walk = Walk { pairing: Pairing(before.objects.size, after.objects.size) }
+  spec start = walk
+  for index, was in before.roots {
+    invariant continues(start, walk) and walk.visited == 0
+    invariant if walk.differences.is_empty() {
+      every i in 0..index { agree(walk.pairing, before.roots[i], after.roots[i]) }
+    }
+
+    if not walk.follow(before, after, was, after.roots[index]) {
+      walk.differences.push(:reference(:root(u32(index))))
+    }
+  }
+
+  walk.finish(before, after)
+  walk
+}
+
+// Returns whether the references agree, once their objects have been paired if they can be.
+fn Walk.follow(edit self, before: Heap, after: Heap, was: Target, now: Target) -> Bool {
+  claim continues(old self, self) and @visited == old @visited
+  claim if result { agree(@pairing, was, now) }
+
+  if was is :null { return now is :null }
+  (:object(original), :object(survivor)) = (was, now) else return false
+  if @pairing.forward[original] is some(partner) { return partner == survivor }
+
+  // A bad reference can land on some other object, and pairing with that would mislead the rest of
+  // the walk. Comparing fingerprints takes the same time however large the objects are.
+  before.objects[original].fingerprint == after.objects[survivor].fingerprint
+    and @meet(original, survivor)
+}
+
+fn Walk.meet(edit self, original: Id, survivor: Id) -> Bool {
+  is_new = @pairing.add(original, survivor)
+  if is_new { @met.push(original) }
+  is_new
+}
+
+fn Walk.finish(edit self, before: Heap, after: Heap) {
+  claim continues(old self, self)
+  claim if @differences.is_empty() {
+    every i in old @visited..@met.size { is_intact(before, after, @pairing, @met[i]) }
+  }
+
+  while @visited < @met.size {
+    invariant continues(old self, self) and @visited >= old @visited
+    invariant if @differences.is_empty() {
+      every i in old @visited..min(@visited, @met.size) {
+        is_intact(before, after, @pairing, @met[i])
+      }
+    }
+
+    @visit(before, after, @met[@visited])
+    @visited += 1
+  }
+}
+
+fn Walk.visit(edit self, before: Heap, after: Heap, original: Id) {
+  claim continues(old self, self) and @visited == old @visited
+  claim if @differences.is_empty() { is_intact(before, after, @pairing, original) }
+
+  survivor = @pairing.forward[original] else panic("only paired objects are met")
+  old_fields = before.fields_of(original)
+  new_fields = after.fields_of(survivor)
+  if after.objects[survivor].header.mark != 0 { @differences.push(:mark(original)) }
+  if old_fields.size != new_fields.size or before.data_of(original) != after.data_of(survivor) {
+    @differences.push(:contents(original))
+  }
+
+  if old_fields.size != new_fields.size { return }
+  spec start = self
+  for index, was in old_fields {
+    invariant continues(old self, self) and @visited == old @visited
+    invariant @differences.size >= start.differences.size
+    invariant if @differences.is_empty() {
+      every i in 0..index { agree(@pairing, old_fields[i], new_fields[i]) }
+    }
+
+    if not @follow(before, after, was, new_fields[index]) {
+      @differences.push(:reference(:field(original, u16(index))))
+    }
+  }
+}
