@@ -1,4 +1,7 @@
+import ./collector { Damage, Layout }
+import ./generate { Shape }
 import ./image { Image, Range }
+import ./plain
 import ./sketch { sketch }
 
 fn passes(before: Str, after: Str) -> Bool {
@@ -57,4 +60,46 @@ test "an exercise has to start from a sound heap" {
   expect check_exercise(Heap(sketch(8, "a | a junk:8"))) fails :bad_coverage
   expect check_exercise(Heap(sketch(8, each("a+8 | a", "| a>1")))) fails :stray
   expect check_exercise(Heap(sketch(8, "a | !a"))) fails :marked
+}
+
+type FewObjects = Int where 0 <= it <= 40
+type FewDamages = List<Damage> where it.size <= 3
+
+test "every correct collection passes" (shape: Shape, count: u8, layout: Layout, seed: u64) {
+  before = generate.heap(shape, count, seed)
+  after = collector.collect(before, layout, seed)
+  expect plain.passes(before, after)
+  expect decide(Heap(before), Heap(after)) is :correct(_)
+}
+
+test "after any damage, the verdict is the plain judge's" (
+  shape: Shape,
+  count: FewObjects,
+  layout: Layout,
+  seed: u64,
+  damages: FewDamages,
+) {
+  before = generate.heap(shape, count, seed)
+  after = collector.damaged(before, collector.collect(before, layout, seed), damages)
+  expect (decide(Heap(before), Heap(after)) is :correct(_)) == plain.passes(before, after)
+}
+
+// Nothing but the graph tells these objects apart, which is the hardest case for the pairing.
+test "every pair of small graphs of twins gets the plain judge's verdict" {
+  names = ["-", "a", "b"]
+  var graphs: List<Text> = ["a - | a=x>-", "a - | a=x>a", "a a | a=x>-", "a a | a=x>a"]
+  for root in names {
+    for first in names {
+      for second in names {
+        graphs.push("a {root} | a=x>{first} b=x>{second}")
+        graphs.push("b {root} | a=x>{first} b=x>{second}")
+      }
+    }
+  }
+
+  for before in graphs {
+    for after in graphs {
+      expect passes(before, after) == plain.passes(sketch(0x1000, before), sketch(0x2000, after))
+    }
+  }
 }

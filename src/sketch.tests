@@ -29,7 +29,7 @@ fn number(text: Str) -> Int {
 }
 
 fn size_of(word: Str) -> Int {
-  if word.cut(':') is (_, some(size)) { return number(size) }
+  if word.cut(':') is (_, some(size)) { return u16.of(number(size)) else panic("it's too large") }
   object = piece(word)
   8 + 8 * object.references.size + object.contents.size.round_up(8)
 }

@@ -1,0 +1,63 @@
+// A slow and obvious judge, for tests. It's written from SPEC.md and the format, and works on raw
+// addresses, with none of the program's own code.
+import ./image { Image }
+
+pub fn field_count(image: Image, address: u64) -> Int {
+  image.bytes.load_le16(Int(address - image.base) + 2)
+}
+
+pub fn data_size(image: Image, address: u64) -> Int {
+  image.bytes.load_le32(Int(address - image.base) + 4)
+}
+
+pub fn object_size(image: Image, address: u64) -> Int {
+  8 + 8 * field_count(image, address) + data_size(image, address).round_up(8)
+}
+
+pub fn references(image: Image, address: u64) -> List<u64> {
+  start = Int(address - image.base) + 8
+  List.filled_by(field_count(image, address), index => image.bytes.load_le64(start + 8 * index))
+}
+
+fn contents(image: Image, address: u64) -> [u8] {
+  start = Int(address - image.base) + 8 + 8 * field_count(image, address)
+  image.bytes[start..start + data_size(image, address)]
+}
+
+fn is_object(image: Image, address: u64) -> Bool {
+  if address % 8 != 0 or address < image.base { return false }
+  if address - image.base >= u64(image.bytes.size) { return false }
+  at = Int(address - image.base)
+  at + 8 <= image.bytes.size
+    and image.bytes[at] == 0xB1
+    and image.bytes[at + 1] == 0
+    and at + object_size(image, address) <= image.bytes.size
+}
+
+pub fn passes(before: Image, after: Image) -> Bool {
+  if before.roots.size != after.roots.size { return false }
+  var pairs = List<(u64, u64)>()
+  var waiting = List.filled_by(before.roots.size, i => (before.roots[i], after.roots[i]))
+  while waiting.pop() is some((was, now)) {
+    if (was, now) == (0, 0) or pairs.has((was, now)) { continue }
+    if was == 0 or not is_object(after, now) { return false }
+    if pairs.any(pair => pair.0 == was or pair.1 == now) { return false }
+    if field_count(before, was) != field_count(after, now) { return false }
+    if contents(before, was) != contents(after, now) { return false }
+    pairs.push((was, now))
+    for i, reference in references(before, was) {
+      waiting.push((reference, references(after, now)[i]))
+    }
+  }
+
+  var owners = List.filled(after.bytes.size, 0)
+  for (_, now) in pairs {
+    for byte in 0..object_size(after, now) { owners[Int(now - after.base) + byte] += 1 }
+  }
+
+  for range in after.free + after.padding {
+    for byte in range.start..range.start + range.size { owners[byte] += 1 }
+  }
+
+  owners.all(count => count == 1)
+}
