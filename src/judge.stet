@@ -1,6 +1,7 @@
 // Decides whether a collection was correct.
 import ./coverage
 import ./heap { Heap }
+import ./order { Misplaced, Order }
 import ./pairing { Pairing }
 import ./walk { Walk }
 
@@ -20,9 +21,13 @@ pub fn check_exercise(before: Heap) fails Unfit {
   }
 }
 
-pub type Verdict = correct(Pairing) | roots_changed | incorrect(Walk)
+pub type Verdict =
+  | correct(Pairing)
+  | roots_changed
+  | incorrect(Walk)
+  | misordered(Order, Pairing, List<Misplaced>)  // It would be correct if no order were required.
 
-pub fn decide(before: Heap, after: Heap) -> Verdict {
+pub fn decide(before: Heap, after: Heap, required: Order? = none) -> Verdict {
   // What the roots lead to hasn't changed.
   claim if result is :correct(pairing) { walk.is_faithful(before, after, pairing) }
 
@@ -41,5 +46,12 @@ pub fn decide(before: Heap, after: Heap) -> Verdict {
   is_correct = walked.differences.is_empty()
     and after.flaws.is_empty()
     and not walked.pairing.backward.has(none)
-  if is_correct { :correct(walked.pairing) } else { :incorrect(walked) }
+  if not is_correct { return :incorrect(walked) }
+
+  if required is some(rule) {
+    misplaced = order.misplaced(before, after, walked, rule)
+    if not misplaced.is_empty() { return :misordered(rule, walked.pairing, misplaced) }
+  }
+
+  :correct(walked.pairing)
 }

@@ -7,12 +7,13 @@ import ./heap { Heap }
 import ./image
 import ./judge
 import ./listing
+import ./order { Order }
 
 // Judges a garbage collector by its heap images from before and after a collection.
 type Command =
-  | generate(out: cli.File, Recipe)           // write an awkward heap for a collector to collect
-  | check(before: cli.File, after: cli.File)  // judge a collection
-  | show(image: cli.File)                     // list what's in an image
+  | generate(out: cli.File, Recipe)  // write an awkward heap for a collector to collect
+  | check(before: cli.File, after: cli.File, Rules)  // judge a collection
+  | show(image: cli.File)  // list what's in an image
 
 data Recipe {
   shape: generate.Shape = :mixed,       // what makes it awkward
@@ -20,7 +21,12 @@ data Recipe {
   seed: u64 = 1,                        // each seed gives another heap
 }
 
+data Rules {
+  order: Order?,  // require the survivors to be in this order
+}
+
 Command is cli.Cli
+Rules is cli.Cli { order as "--order" }
 Recipe is cli.Cli { shape as "--shape" }
 
 // A reason that the command couldn't do its job, as opposed to a verdict.
@@ -50,7 +56,7 @@ fn read_exercise(file: cli.File) -> Heap {
   before
 }
 
-fn check(before_file: cli.File, after_file: cli.File) -> u8 {
+fn check(before_file: cli.File, after_file: cli.File, rules: Rules) -> u8 {
   before = read_exercise(before_file)
 
   // The collector wrote this one, so if it's malformed, that's a verdict.
@@ -59,7 +65,7 @@ fn check(before_file: cli.File, after_file: cli.File) -> u8 {
     return exit_failed
   }
 
-  is_correct = judge.decide(before, after) is :correct(_)
+  is_correct = judge.decide(before, after, rules.order) is :correct(_)
   Console.print(if is_correct { "PASS" } else { "FAIL" })
   if is_correct { 0 } else { exit_failed }
 }
@@ -76,7 +82,7 @@ fn show(file: cli.File) -> u8 {
 fn run(command: Command) -> u8 {
   match command {
     :generate(out, recipe) => write_exercise(out, recipe)
-    :check(before, after) => check(before, after)
+    :check(before, after, rules) => check(before, after, rules)
     :show(file) => show(file)
   }
 }

@@ -49,6 +49,7 @@ test "check exits with 0 for a pass and 1 for a failure" with scenarios {
     write_image("before", sketch(0x1000, "a | dead a>b b"))
     write_image("after", sketch(0x2000, "a | b pad:8 a>b free:24"))
     expect run_command("check before after") == CommandResult { stdout: "PASS\n" }
+    expect run_command("check before after --order breadth-first").exit_code == 1
     expect run_command("check before before") == CommandResult { exit_code: 1, stdout: "FAIL\n" }
     expect run_command("check before junk") == CommandResult {
       exit_code: 1,
