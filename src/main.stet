@@ -8,11 +8,12 @@ import ./image
 import ./judge
 import ./listing
 import ./order { Order }
+import ./report { Detail }
 
 // Judges a garbage collector by its heap images from before and after a collection.
 type Command =
   | generate(out: cli.File, Recipe)  // write an awkward heap for a collector to collect
-  | check(before: cli.File, after: cli.File, Rules)  // judge a collection
+  | check(before: cli.File, after: cli.File, CheckOptions)  // judge a collection
   | show(image: cli.File)  // list what's in an image
 
 data Recipe {
@@ -21,12 +22,14 @@ data Recipe {
   seed: u64 = 1,                        // each seed gives another heap
 }
 
-data Rules {
-  order: Order?,  // require the survivors to be in this order
+data CheckOptions {
+  order: Order?,     // require the survivors to be in this order
+  all: Bool,         // list every finding, and not just the first three of each kind
+  full_paths: Bool,  // never leave out the start of a long path
 }
 
 Command is cli.Cli
-Rules is cli.Cli { order as "--order" }
+CheckOptions is cli.Cli { order as "--order" }
 Recipe is cli.Cli { shape as "--shape" }
 
 // A reason that the command couldn't do its job, as opposed to a verdict.
@@ -56,7 +59,7 @@ fn read_exercise(file: cli.File) -> Heap {
   before
 }
 
-fn check(before_file: cli.File, after_file: cli.File, rules: Rules) -> u8 {
+fn check(before_file: cli.File, after_file: cli.File, options: CheckOptions) -> u8 {
   before = read_exercise(before_file)
 
   // The collector wrote this one, so if it's malformed, that's a verdict.
@@ -65,9 +68,14 @@ fn check(before_file: cli.File, after_file: cli.File, rules: Rules) -> u8 {
     return exit_failed
   }
 
-  is_correct = judge.decide(before, after, rules.order) is :correct(_)
-  Console.print(if is_correct { "PASS" } else { "FAIL" })
-  if is_correct { 0 } else { exit_failed }
+  var detail = Detail {}
+  if options.all { detail.findings_per_fault = none }
+  if options.full_paths { detail.runs_per_path = none }
+
+  verdict = judge.decide(before, after, options.order)
+  exit_code = if verdict is :correct(_) { 0 } else { exit_failed }
+  report.write(before, after, verdict, detail, line => Console.print(line))
+  exit_code
 }
 
 fn show(file: cli.File) -> u8 {
@@ -82,7 +90,7 @@ fn show(file: cli.File) -> u8 {
 fn run(command: Command) -> u8 {
   match command {
     :generate(out, recipe) => write_exercise(out, recipe)
-    :check(before, after, rules) => check(before, after, rules)
+    :check(before, after, options) => check(before, after, options)
     :show(file) => show(file)
   }
 }

@@ -48,9 +48,12 @@ test "check exits with 0 for a pass and 1 for a failure" with scenarios {
   with_tool(() => {
     write_image("before", sketch(0x1000, "a | dead a>b b"))
     write_image("after", sketch(0x2000, "a | b pad:8 a>b free:24"))
-    expect run_command("check before after") == CommandResult { stdout: "PASS\n" }
+    expect run_command("check before after") == CommandResult {
+      stdout: "PASS: 2 of 3 objects survived, leaving 40 bytes live, 24 free and 8 of padding\n",
+    }
+
     expect run_command("check before after --order breadth-first").exit_code == 1
-    expect run_command("check before before") == CommandResult { exit_code: 1, stdout: "FAIL\n" }
+    expect run_command("check before before").exit_code == 1
     expect run_command("check before junk") == CommandResult {
       exit_code: 1,
       stdout: "FAIL: the returned file isn't a heap image: it doesn't begin with a HEAPIMG1 preamble\n",
@@ -67,5 +70,17 @@ test "check gives no verdict if the exercise is bad or a file can't be read" wit
       == trouble("junk isn't a heap image: it doesn't begin with a HEAPIMG1 preamble")
     expect run_command("check stray good")
       == trouble("stray can't start an exercise: a reference doesn't lead to an object")
+  })
+}
+
+test "--all and --full-paths print what's otherwise left out" with scenarios {
+  // A chain that turns at every step, and whose last five objects come back marked.
+  links = List.filled_by(30, i => if i % 2 == 0 { "n{i}>n{i + 1}" } else { "n{i}>-,n{i + 1}" })
+  with_tool(() => {
+    write_image("before", sketch(8, "n0 | {links.join(" ")} n30"))
+    write_image("after", sketch(8, "n0 | {links[..26].join(" ")} !{links[26..].join(" !")} !n30"))
+    expect run_command("check before after").stdout.count("steps to") == 3
+    expect run_command("check before after --all").stdout.count("steps to") == 5
+    expect run_command("check before after --full-paths").stdout.count("- roots[0].0.1.0.1") == 3
   })
 }

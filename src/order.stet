@@ -21,7 +21,7 @@ pub fn misplaced(before: Heap, after: Heap, walked: Walk, order: Order) -> List<
 
   match order {
     :unmoved => walked.met
-      .filter(id => before.address_of(id) != after.address_of(survivor_of(walked, id)))
+      .filter(id => before.address_of(id) != after.address_of(walked.pairing.survivor_of(id)))
       .map(id => Misplaced.moved(id))
     :sliding => {
       var by_address = copy walked.met
@@ -33,15 +33,11 @@ pub fn misplaced(before: Heap, after: Heap, walked: Walk, order: Order) -> List<
   }
 }
 
-fn survivor_of(walked: Walk, original: Id) -> Id {
-  walked.pairing.forward[original] else panic("every live object is paired")
-}
-
 // Ids are in address order, so they can be compared in place of addresses.
 fn out_of_sequence(sequence: [Id], walked: Walk) -> List<Misplaced> {
   var found = List<Misplaced>()
   for i in 1..sequence.size {
-    if survivor_of(walked, sequence[i]) < survivor_of(walked, sequence[i - 1]) {
+    if walked.pairing.survivor_of(sequence[i]) < walked.pairing.survivor_of(sequence[i - 1]) {
       found.push(:early(sequence[i], sequence[i - 1]))
     }
   }

@@ -30,6 +30,10 @@ pub fn Pairing.add(edit self, original: Id, survivor: Id) -> Bool {
   true
 }
 
+pub fn Pairing.survivor_of(self, original: Id) -> Id {
+  @forward[original] else panic("the caller knows that this object is paired")
+}
+
 test "neither object can be paired twice" {
   var pairing = Pairing(2, 2)
   expect pairing.add(0, 1)

@@ -135,7 +135,7 @@ fn Walk.visit(edit self, before: Heap, after: Heap, original: Id) {
   claim continues(old self, self) and @visited == old @visited
   claim if @differences.is_empty() { is_intact(before, after, @pairing, original) }
 
-  survivor = @pairing.forward[original] else panic("only paired objects are met")
+  survivor = @pairing.survivor_of(original)
   old_fields = before.fields_of(original)
   new_fields = after.fields_of(survivor)
   if after.objects[survivor].header.mark != 0 { @differences.push(:mark(original)) }

@@ -1,0 +1,64 @@
+// Explains a collection that has already failed. Nothing here can change the verdict.
+import ./coverage { Flaw }
+import ./finding { Fault, Finding }
+import ./heap { Heap, Id }
+import ./image { word_size }
+import ./order { Misplaced }
+import ./pairing { Pairing }
+import ./paths { Paths }
+import ./walk { Walk }
+
+pub data Diagnosis {
+  findings: List<Finding>,
+  pairing: Pairing,
+  paths: Paths,  // In the heap from before.
+}
+
+pub fn of_order(before: Heap, take pairing: Pairing, misplaced: [Misplaced]) -> Diagnosis {
+  findings = misplaced.map(each => Finding { fault: :misordered, subject: :position(each) })
+  Diagnosis { findings, pairing, paths: Paths.from_roots(before) }
+}
+
+pub fn of_walk(before: Heap, after: Heap, take walked: Walk) -> Diagnosis {
+  paths = Paths.from_roots(before)
+  var findings =
+    after.flaws.map(flaw => Finding { fault: space_fault(flaw), subject: :space(flaw) })
+  for difference in walked.differences {
+    match difference {
+      :mark(id) => findings.push(Finding { fault: :marked, subject: :mark(id) })
+      :contents(id) => {
+        fault = contents_fault(before, after, id, walked.pairing.survivor_of(id))
+        findings.push(Finding { fault, subject: :contents(id) })
+      }
+      :reference(_) => {}
+    }
+  }
+
+  Diagnosis { findings, pairing: walked.pairing, paths }
+}
+
+fn space_fault(flaw: Flaw) -> Fault {
+  match flaw {
+    :gap(_) => :leak
+    :overlap(_, first, _) => if first.owner is :object { :live_overlap } else { :double_free }
+  }
+}
+
+fn contents_fault(before: Heap, after: Heap, original: Id, survivor: Id) -> Fault {
+  at = first_changed_byte(before, after, original, survivor) else return :resized
+  word = before.data_of(original).le64(at - at % word_size)
+  if word is some(address) and before.resolve(address) is :object(_) {
+    :relocated_data
+  } else {
+    :changed_data
+  }
+}
+
+// Returns where the data of two objects that differ first does so, or none if their shapes differ.
+pub fn first_changed_byte(before: Heap, after: Heap, original: Id, survivor: Id) -> Size? {
+  was = before.data_of(original)
+  now = after.data_of(survivor)
+  is_same_shape =
+    was.size == now.size and before.fields_of(original).size == after.fields_of(survivor).size
+  if is_same_shape { was.common_prefix(now).size } else { none }
+}

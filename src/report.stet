@@ -1,0 +1,138 @@
+// Puts a verdict into words.
+import ./coverage { Block, Flaw, Owner }
+import ./diagnosis { Diagnosis }
+import ./finding { Fault, Finding, Subject }
+import ./heap { Heap, Id }
+import ./image { Range, hex }
+import ./judge { Verdict }
+
+// How much to print. None means that there's no limit.
+pub data Detail { findings_per_fault: Int? = 3, runs_per_path: Int? = 24 }
+
+// Everything that a finding's words can refer to.
+type Case { before: read Heap, after: read Heap, diagnosis: Diagnosis, detail: Detail }
+
+pub fn write<E>(
+  before: Heap,
+  after: Heap,
+  take verdict: Verdict,
+  detail: Detail,
+  print: fn(Str) fails E,
+) {
+  match take verdict {
+    :correct(_) => print(pass_text(before, after))
+    :roots_changed => {
+      print(
+        "FAIL: there were {before.roots.size.with_noun("root")}, but {after.roots.size} came back"
+      )
+      print("Likely mistake: Null or repeated roots were dropped. Each root has to keep its place.")
+    }
+    :incorrect(walked) => {
+      Case { before, after, diagnosis: diagnosis.of_walk(before, after, walked), detail }.write(
+        print
+      )
+    }
+    :misordered(order, pairing, misplaced) => {
+      found = diagnosis.of_order(before, pairing, misplaced)
+      Case { before, after, diagnosis: found, detail }.write(print)
+      print("\nIn this exercise, {order.rule}.")
+    }
+  }
+}
+
+fn pass_text(before: Heap, after: Heap) -> Text {
+  survivors =
+    "{after.objects.size.with_commas()} of {before.objects.size.with_noun("object")} survived"
+  live = owned_by(after, :object).with_noun("byte")
+  free = owned_by(after, :free).with_commas()
+  padding = owned_by(after, :padding).with_commas()
+  "PASS: {survivors}, leaving {live} live, {free} free and {padding} of padding"
+}
+
+fn owned_by(heap: Heap, owner: Owner) -> Int {
+  heap.blocks.sum(block => if block.owner == owner { Int(block.range.size) } else { 0 })
+}
+
+fn Case.write<E>(self, print: fn(Str) fails E) {
+  var counts = List.filled(Fault.all.size, 0)
+  for finding in @diagnosis.findings { counts[Int(finding.fault)] += 1 }
+  faults = Fault.all.filter(fault => counts[Int(fault)] > 0)
+  print("FAIL: {faults.map(fault => fault.title).join(", ")}")
+
+  for fault in faults {
+    count = counts[Int(fault)]
+    print("\n{fault.title} ({count.with_commas()})")
+    print("  Likely mistake: {fault.mistake}")
+    var shown = 0
+    for finding in @diagnosis.findings {
+      if shown == @detail.findings_per_fault { break }
+      if finding.fault != fault { continue }
+      print("  - {@subject_text(finding.subject)}")
+      shown += 1
+    }
+
+    if shown < count {
+      print("  and {(count - shown).with_commas()} more, which --all lists")
+    }
+  }
+}
+
+fn Case.subject_text(self, subject: Subject) -> Text {
+  match subject {
+    :contents(id) => "{@located(id)}: {@change_text(id)}"
+    :mark(id) => @located(id)
+    :space(flaw) => @flaw_text(flaw)
+    :position(:moved(id)) => "{@located(id)} was at {hex(@before.address_of(id))}"
+    :position(:early(id, other)) => "{@located(id)} should come after {@located(other)}"
+  }
+}
+
+fn Case.path(self, original: Id) -> Text {
+  @diagnosis.paths.to_object(@before, original, @detail.runs_per_path)
+}
+
+// A paired object's path and its new address.
+fn Case.located(self, original: Id) -> Text {
+  "{@path(original)} at {hex(@after.address_of(@diagnosis.pairing.survivor_of(original)))}"
+}
+
+fn Case.change_text(self, original: Id) -> Text {
+  survivor = @diagnosis.pairing.survivor_of(original)
+  if diagnosis.first_changed_byte(@before, @after, original, survivor) is some(at) {
+    was = hex(@before.data_of(original)[at])
+    "byte {at} of its data was {was}, and is now {hex(@after.data_of(survivor)[at])}"
+  } else {
+    was = @before.objects[original].header.shape_text()
+    "it had {was}, and now has {@after.objects[survivor].header.shape_text()}"
+  }
+}
+
+fn Case.flaw_text(self, flaw: Flaw) -> Text {
+  match flaw {
+    :gap(range) => @range_text(range)
+    :overlap(range, first, second) =>
+      "{@range_text(range)}, in both {@block_text(first)} and {@block_text(second)}"
+  }
+}
+
+fn Case.range_text(self, range: Range) -> Text {
+  "{Int(range.size).with_noun("byte")} at {hex(@after.address_at(range.start))}"
+}
+
+fn Case.block_text(self, block: Block) -> Text {
+  address = @after.address_at(block.range.start)
+  if block.owner is :object and @after.resolve(address) is :object(id) {
+    @survivor_text(id)
+  } else {
+    "the {block.owner.name} range at {hex(address)}"
+  }
+}
+
+// Names an object in the returned heap, by its path if it has a partner.
+fn Case.survivor_text(self, survivor: Id) -> Text {
+  if @diagnosis.pairing.backward[survivor] is some(original) {
+    "the object {@path(original)}"
+  } else {
+    "an unmatched object at {hex(@after.address_of(survivor))}"
+  }
+}
