@@ -6,6 +6,7 @@ import ./image { word_size }
 import ./order { Misplaced }
 import ./pairing { Pairing }
 import ./paths { Paths }
+import ./recovery
 import ./walk { Walk }
 
 pub data Diagnosis {
@@ -21,6 +22,7 @@ pub fn of_order(before: Heap, take pairing: Pairing, misplaced: [Misplaced]) -> 
 
 pub fn of_walk(before: Heap, after: Heap, take walked: Walk) -> Diagnosis {
   paths = Paths.from_roots(before)
+  recovery.resume(before, after, paths.reached, edit walked)
   var findings =
     after.flaws.map(flaw => Finding { fault: space_fault(flaw), subject: :space(flaw) })
   for difference in walked.differences {

@@ -134,6 +134,13 @@ pub fn Heap.address_in(self, slot: Slot) -> u64 {
   }
 }
 
+pub fn Heap.target_in(self, slot: Slot) -> Target {
+  match slot {
+    :root(index) => @roots[index]
+    :field(holder, index) => @fields_of(holder)[index]
+  }
+}
+
 pub fn Heap.fields_of(self, id: Id) -> [Target] {
   object = @objects[id]
   @fields[object.first_field..][..object.header.field_count]

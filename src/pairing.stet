@@ -1,5 +1,5 @@
 // Which object after a collection is which object from before it.
-import ./heap { Id }
+import ./heap { Id, Slot }
 
 // `forward` is indexed by the objects from before, and `backward` by those from after. Each is the
 // other's inverse, so no object can have two partners.
@@ -32,6 +32,11 @@ pub fn Pairing.add(edit self, original: Id, survivor: Id) -> Bool {
 
 pub fn Pairing.survivor_of(self, original: Id) -> Id {
   @forward[original] else panic("the caller knows that this object is paired")
+}
+
+// Returns where a slot from before the collection is now. Its holder has to be paired.
+pub fn Pairing.slot_after(self, slot: Slot) -> Slot {
+  if slot is :field(holder, index) { :field(@survivor_of(holder), index) } else { slot }
 }
 
 test "neither object can be paired twice" {

@@ -83,3 +83,27 @@ test "the wrong order" {
 test "a root that was dropped" {
   expect copied("a - | a", "a | a") == ["FAIL: there were 2 roots, but 1 came back"]
 }
+
+test "a damaged object is still recognized, and so is what's behind it" {
+  before = "a | a>b b=hello>c c"
+  expect copied(before, "a | a>b b=help!>c !c") == [
+    "FAIL: changed data, mark left set",
+    "roots[0].0 at 0x2018: byte 3 of its data was 0x6c, and is now 0x70",
+    "roots[0].0.0 at 0x2030",
+  ]
+  expect copied(before, "a | a>b b=hello !c") == [
+    "FAIL: changed header, mark left set",
+    "roots[0].0 at 0x2018: it had 1 reference and 5 bytes of data, and now has 0 references and 5 bytes of data",
+    "roots[0].0.0 at 0x2028",
+  ]
+}
+
+test "data that was forwarded like a reference" {
+  var before = sketch(0x1000, "a | a=12345678"), after = sketch(0x2000, "a | a=12345678")
+  before.bytes.store_le64(8, 0x1000)
+  after.bytes.store_le64(8, 0x2000)
+  expect essentials(report_on(before, after)) == [
+    "FAIL: data treated as a reference",
+    "roots[0] at 0x2000: byte 1 of its data was 0x10, and is now 0x20",
+  ]
+}

@@ -91,6 +91,12 @@ pub fn Walk.new(before: Heap, after: Heap) -> Walk {
   walk
 }
 
+// Pairs two objects that no good reference leads to, and walks on from them. It does nothing if
+// either has a partner already.
+pub fn Walk.resume_from(edit self, before: Heap, after: Heap, original: Id, survivor: Id) {
+  if @meet(original, survivor) { @finish(before, after) }
+}
+
 // Returns whether the references agree, once their objects have been paired if they can be.
 fn Walk.follow(edit self, before: Heap, after: Heap, was: Target, now: Target) -> Bool {
   claim continues(old self, self) and @visited == old @visited

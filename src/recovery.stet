@@ -1,0 +1,64 @@
+// Carries a walk on past its broken references, by recognizing objects from their contents. Without
+// this, one bad reference would make everything behind it look both lost and leaked.
+//
+// These are guesses, so they're only used to explain a failure.
+import ./heap { Heap, Id, Slot }
+import ./pairing { Pairing }
+import ./walk { Walk }
+
+// The objects that have one fingerprint from before the collection, as the walk first left them.
+type Lookalikes { unpaired_originals: u32 = 0, unpaired_survivor: Id? = none }
+
+// `live` has the objects from before that the roots lead to, nearest first.
+pub fn resume(before: Heap, after: Heap, live: [Id], edit walked: Walk) {
+  if walked.met.size == live.size { return }
+  groups = group_lookalikes(before, after, walked.pairing)
+
+  var next_difference = 0
+  for original in live {
+    // Each new pair is walked in turn, and may add more differences.
+    while next_difference < walked.differences.size {
+      difference = walked.differences[next_difference]
+      next_difference += 1
+      :reference(slot) = difference else continue
+      :object(target) = before.target_in(slot) else continue
+      found = only_copy(groups, before.objects[target].fingerprint)
+        else unknown_object(groups, after, walked.pairing.slot_after(slot))
+      if found is some(survivor) { walked.resume_from(before, after, target, survivor) }
+    }
+
+    // This finds the objects that outlived a lost holder.
+    if walked.pairing.forward[original] is none
+        and only_copy(groups, before.objects[original].fingerprint) is some(survivor) {
+      walked.resume_from(before, after, original, survivor)
+    }
+  }
+}
+
+fn group_lookalikes(before: Heap, after: Heap, pairing: Pairing) -> Map<u64, Lookalikes> {
+  var groups = Map<u64, Lookalikes>()
+  for id, object in before.objects {
+    edit group = groups.get_or_insert(object.fingerprint, Lookalikes {})
+    if pairing.forward[id] is none { group.unpaired_originals += 1 }
+  }
+
+  for id, object in after.objects {
+    if pairing.backward[id] is none and edit groups.get(object.fingerprint) is some(group) {
+      group.unpaired_survivor = Id(id)
+    }
+  }
+
+  groups
+}
+
+// Twins are never guessed at, since a wrong guess would lead to findings that aren't true.
+fn only_copy(groups: Map<u64, Lookalikes>, fingerprint: u64) -> Id? {
+  group = try groups.get(fingerprint)
+  if group.unpaired_originals == 1 { group.unpaired_survivor } else { none }
+}
+
+// If a reference leads to an object like none from before, that's probably its own, but damaged.
+fn unknown_object(groups: Map<u64, Lookalikes>, after: Heap, slot: Slot) -> Id? {
+  :object(id) = after.target_in(slot) else return none
+  if groups.has(after.objects[id].fingerprint) { none } else { id }
+}
