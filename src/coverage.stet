@@ -8,6 +8,12 @@ pub data Block { range: Range, owner: Owner }
 // Each case has the bytes that are wrong.
 pub type Flaw = gap(Range) | overlap(Range, first: Block, second: Block)
 
+pub fn Flaw.range(self) -> Range {
+  match self {
+    :gap(range) | :overlap(range, _, _) => range
+  }
+}
+
 pub spec fn owner_count(blocks: [Block], byte: Int) -> Int {
   blocks.count(block => block.range.start <= byte < block.range.start + block.range.size)
 }

@@ -7,6 +7,7 @@ import ./order { Misplaced }
 import ./pairing { Pairing }
 import ./paths { Paths }
 import ./recovery
+import ./references
 import ./walk { Walk }
 
 pub data Diagnosis {
@@ -32,10 +33,12 @@ pub fn of_walk(before: Heap, after: Heap, take walked: Walk) -> Diagnosis {
         fault = contents_fault(before, after, id, walked.pairing.survivor_of(id))
         findings.push(Finding { fault, subject: :contents(id) })
       }
-      :reference(_) => {}
+      :reference(_) => {}  // See below.
     }
   }
 
+  fates = recovery.fates(before, after, paths.reached, walked.pairing)
+  findings.append(references.findings(before, after, walked, paths, fates.is_gone))
   Diagnosis { findings, pairing: walked.pairing, paths }
 }
 

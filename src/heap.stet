@@ -20,7 +20,10 @@ pub data Object {
 // What a reference leads to. A stray one is neither null nor the address of an object.
 pub type Target = null | object(Id) | stray
 
-// A place that holds a reference.
+// What's at an address, in more detail than a Target.
+pub type Place = null | outside | object(Id) | inside(Id, distance: Size) | declared | unowned
+
+// A root or a field.
 pub type Slot = root(u32) | field(holder: Id, index: u16)
 
 pub type Heap {
@@ -120,6 +123,20 @@ pub fn Heap.resolve(self, address: u64) -> Target {
   if address == null { return :null }
   offset = @offset_of(address) else return :stray
   if @starts.has(offset) and @starts.last_up_to(offset) is some(id) { :object(id) } else { :stray }
+}
+
+pub fn Heap.place_of(self, address: u64) -> Place {
+  if address == null { return :null }
+  offset = @offset_of(address) else return :outside
+  if @starts.last_up_to(offset) is some(id) {
+    distance = offset - @objects[id].offset
+    if distance == 0 { return :object(id) }
+    if distance < @objects[id].header.size() { return :inside(id, distance) }
+  }
+
+  flaws_up_to = @flaws.partition_point(flaw => flaw.range().start <= offset)
+  is_in_gap = @flaws[..flaws_up_to].last() is some(:gap(range)) and offset < range.end()
+  if is_in_gap { :unowned } else { :declared }
 }
 
 pub fn Heap.address_at(self, offset: u32) -> u64 { @image.base + offset }

@@ -21,11 +21,8 @@ pub fn write<E>(heap: Heap, print: fn(Str) fails E) {
   }
 
   for flaw in heap.flaws {
-    (range, problem) = match flaw {
-      :gap(range) => (range, "no owner")
-      :overlap(range, _, _) => (range, "more than one owner")
-    }
-
+    range = flaw.range()
+    problem = if flaw is :gap(_) { "no owner" } else { "more than one owner" }
     print("{problem}: {Int(range.size).with_noun("byte")} at {hex(heap.address_at(range.start))}")
   }
 }

@@ -62,3 +62,35 @@ fn unknown_object(groups: Map<u64, Lookalikes>, after: Heap, slot: Slot) -> Id? 
   :object(id) = after.target_in(slot) else return none
   if groups.has(after.objects[id].fingerprint) { none } else { id }
 }
+
+// What became of each object that's still unpaired. Among twins, only their number is known.
+pub data Fates {
+  // For each object from before, whether it was live and nothing like it is left.
+  is_gone: List<Bool>,
+  is_needed: List<Bool>,  // For each from after, whether it seems to be the copy of a live one.
+}
+
+pub fn fates(before: Heap, after: Heap, live: [Id], pairing: Pairing) -> Fates {
+  missing = live.filter(id => pairing.forward[id] is none)
+  var unmatched = Map<u64, Int>()
+  for id in missing { unmatched.increment(before.objects[id].fingerprint) }
+
+  is_needed = List.filled_by(after.objects.size, id => {
+    pairing.backward[id] is not none or take_one(edit unmatched, after.objects[id].fingerprint)
+  })
+
+  // If too few of some twins are left, it's the furthest from the roots that are taken to be gone.
+  var is_gone = List.filled(before.objects.size, false)
+  for id in reverse missing {
+    is_gone[id] = take_one(edit unmatched, before.objects[id].fingerprint)
+  }
+
+  Fates { is_gone, is_needed }
+}
+
+fn take_one(edit counts: Map<u64, Int>, fingerprint: u64) -> Bool {
+  edit count = counts.get(fingerprint) else return false
+  if count == 0 { return false }
+  count -= 1
+  true
+}

@@ -1,8 +1,8 @@
 // Puts a verdict into words.
 import ./coverage { Block, Flaw, Owner }
 import ./diagnosis { Diagnosis }
-import ./finding { Fault, Finding, Subject }
-import ./heap { Heap, Id }
+import ./finding { Fault, Finding }
+import ./heap { Heap, Id, Slot }
 import ./image { Range, hex }
 import ./judge { Verdict }
 
@@ -67,7 +67,7 @@ fn Case.write<E>(self, print: fn(Str) fails E) {
     for finding in @diagnosis.findings {
       if shown == @detail.findings_per_fault { break }
       if finding.fault != fault { continue }
-      print("  - {@subject_text(finding.subject)}")
+      print("  - {@finding_text(finding)}")
       shown += 1
     }
 
@@ -77,8 +77,10 @@ fn Case.write<E>(self, print: fn(Str) fails E) {
   }
 }
 
-fn Case.subject_text(self, subject: Subject) -> Text {
-  match subject {
+fn Case.finding_text(self, finding: Finding) -> Text {
+  match finding.subject {
+    :reference(slot) => @reference_text(slot, finding.fault)
+    :gone(id) => "{@path(id)}, which was at {hex(@before.address_of(id))}"
     :contents(id) => "{@located(id)}: {@change_text(id)}"
     :mark(id) => @located(id)
     :space(flaw) => @flaw_text(flaw)
@@ -94,6 +96,35 @@ fn Case.path(self, original: Id) -> Text {
 // A paired object's path and its new address.
 fn Case.located(self, original: Id) -> Text {
   "{@path(original)} at {hex(@after.address_of(@diagnosis.pairing.survivor_of(original)))}"
+}
+
+fn Case.reference_text(self, slot: Slot, fault: Fault) -> Text {
+  path = @diagnosis.paths.to_slot(@before, slot, @detail.runs_per_path)
+  address = @after.address_in(@diagnosis.pairing.slot_after(slot))
+  verb = if address == @before.address_in(slot) { "still holds" } else { "holds" }
+  place = if fault is :split { "a second copy" } else { @place_text(address) }
+  actual = if address == image.null { "is null" } else { "{verb} {hex(address)}, {place}" }
+  :object(original) = @before.target_in(slot) else return "{path} should be null, but {actual}"
+
+  is_shortest = @diagnosis.paths.ends_with(original, slot)
+  object = if is_shortest { "its object" } else { "the object {@path(original)}" }
+  whereabouts = if @diagnosis.pairing.forward[original] is some(survivor) {
+    "is now at {hex(@after.address_of(survivor))}"
+  } else {
+    "was at {hex(@before.address_of(original))}"
+  }
+
+  "{path} {actual}, but {object} {whereabouts}"
+}
+
+fn Case.place_text(self, address: u64) -> Text {
+  match @after.place_of(address) {
+    :null | :outside => "outside the heap"
+    :object(id) => @survivor_text(id)
+    :inside(id, distance) => "{distance.with_noun("byte")} into {@survivor_text(id)}"
+    :declared => "in free space or padding"
+    :unowned => "where there's no object"
+  }
 }
 
 fn Case.change_text(self, original: Id) -> Text {
@@ -122,7 +153,7 @@ fn Case.range_text(self, range: Range) -> Text {
 fn Case.block_text(self, block: Block) -> Text {
   address = @after.address_at(block.range.start)
   if block.owner is :object and @after.resolve(address) is :object(id) {
-    @survivor_text(id)
+    "{@survivor_text(id)} at {hex(address)}"
   } else {
     "the {block.owner.name} range at {hex(address)}"
   }
@@ -133,6 +164,6 @@ fn Case.survivor_text(self, survivor: Id) -> Text {
   if @diagnosis.pairing.backward[survivor] is some(original) {
     "the object {@path(original)}"
   } else {
-    "an unmatched object at {hex(@after.address_of(survivor))}"
+    "an unmatched object"
   }
 }

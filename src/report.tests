@@ -59,7 +59,7 @@ test "bytes with two owners" {
   expect essentials(report_on(before, Image { ..after, padding: [Range { start: 36, size: 4 }] }))
     == [
       "FAIL: live bytes given away",
-      "4 bytes at 0x2024, in both the object roots[0].0 and the padding range at 0x2024",
+      "4 bytes at 0x2024, in both the object roots[0].0 at 0x2018 and the padding range at 0x2024",
     ]
   expect essentials(report_on(before, Image { ..after, free: after.free + after.free })) == [
     "FAIL: bytes declared twice",
@@ -105,5 +105,80 @@ test "data that was forwarded like a reference" {
   expect essentials(report_on(before, after)) == [
     "FAIL: data treated as a reference",
     "roots[0] at 0x2000: byte 1 of its data was 0x10, and is now 0x20",
+  ]
+}
+
+// The collector worked in place, at 0x1000.
+fn in_place(before: Str, after: Str) -> List<Text> {
+  essentials(report_on(sketch(0x1000, before), sketch(0x1000, after)))
+}
+
+test "split sharing gives both paths, and isn't repeated for what the copy holds" {
+  expect copied("a b | a>b b>c c", "a b | a>b2 b>c c b2=b>c2 c2=c") == [
+    "FAIL: split sharing",
+    "roots[0].0 holds 0x2040, a second copy, but the object roots[1] is now at 0x2018",
+  ]
+}
+
+test "merged twins" {
+  expect copied("a b | a=x b=x", "a a | a=x") == [
+    "FAIL: merged objects",
+    "roots[1] holds 0x2000, the object roots[0], but its object was at 0x1010",
+  ]
+}
+
+test "a stale reference, wherever it happens to land" {
+  expect copied("a b | a>b b", "a b | a>0x1018 b") == [
+    "FAIL: stale reference",
+    "roots[0].0 still holds 0x1018, outside the heap, but the object roots[1] is now at 0x2018",
+  ]
+
+  // Nothing leads to b or c any more, but they aren't lost, and they aren't garbage.
+  expect copied("a | a>b b>c c", "a | a>0x1018 b>c c") == [
+    "FAIL: stale reference",
+    "roots[0].0 still holds 0x1018, outside the heap, but its object is now at 0x2018",
+  ]
+  expect in_place("a b | dead a b", "0x1010 b | a b free:16") == [
+    "FAIL: stale reference",
+    "roots[0] still holds 0x1010, the object roots[1], but its object is now at 0x1000",
+  ]
+}
+
+test "a lost object is reported once, and then what was lost with it" {
+  expect copied("a | a>b,b b>c c", "a | a>0x1020,0x1020") == [
+    "FAIL: lost object (never copied), lost object (behind another)",
+    "roots[0].0 still holds 0x1020, outside the heap, but its object was at 0x1020",
+    "roots[0].0.0, which was at 0x1038",
+  ]
+}
+
+test "the other ways to lose an object" {
+  before = "a | a>b b>c c"
+  expect in_place(before, "a | a>0x1018 free:24 c") == [
+    "FAIL: lost object (freed while live)",
+    "roots[0].0 still holds 0x1018, in free space or padding, but its object was at 0x1018",
+  ]
+  expect in_place(before, "a | a>- free:24 c")
+    == ["FAIL: lost object (unlinked)", "roots[0].0 is null, but its object was at 0x1018"]
+  expect in_place(before, "a | a>0x1018 junk:24 c") == [
+    "FAIL: lost object (overwritten), bytes with no owner",
+    "roots[0].0 still holds 0x1018, where there's no object, but its object was at 0x1018",
+    "24 bytes at 0x1018",
+  ]
+}
+
+test "a reference that's simply wrong" {
+  expect copied("a - | a>b b", "a b | a>b+8 b") == [
+    "FAIL: wrong reference",
+    "roots[1] should be null, but holds 0x2018, the object roots[0].0",
+    "roots[0].0 holds 0x2020, 8 bytes into the object roots[0].0, but its object is now at 0x2018",
+  ]
+}
+
+test "twins that were cut off aren't called lost" {
+  expect copied("a | a>b b>c,d c=x d=x", "a | a>b b>-,- c=x d=x") == [
+    "FAIL: wrong reference",
+    "roots[0].0.0 is null, but its object was at 0x1038",
+    "roots[0].0.1 is null, but its object was at 0x1048",
   ]
 }
