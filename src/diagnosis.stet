@@ -1,6 +1,7 @@
 // Explains a collection that has already failed. Nothing here can change the verdict.
 import ./coverage { Flaw }
 import ./finding { Fault, Finding }
+import ./garbage
 import ./heap { Heap, Id }
 import ./image { word_size }
 import ./order { Misplaced }
@@ -14,6 +15,7 @@ pub data Diagnosis {
   findings: List<Finding>,
   pairing: Pairing,
   paths: Paths,  // In the heap from before.
+  garbage_paths: Paths? = none,
 }
 
 pub fn of_order(before: Heap, take pairing: Pairing, misplaced: [Misplaced]) -> Diagnosis {
@@ -39,7 +41,14 @@ pub fn of_walk(before: Heap, after: Heap, take walked: Walk) -> Diagnosis {
 
   fates = recovery.fates(before, after, paths.reached, walked.pairing)
   findings.append(references.findings(before, after, walked, paths, fates.is_gone))
-  Diagnosis { findings, pairing: walked.pairing, paths }
+
+  var garbage_paths: Paths? = none
+  if garbage.find(before, after, paths, fates.is_needed) is some(found) {
+    findings.append(found.findings)
+    garbage_paths = found.paths
+  }
+
+  Diagnosis { findings, pairing: walked.pairing, paths, garbage_paths }
 }
 
 fn space_fault(flaw: Flaw) -> Fault {

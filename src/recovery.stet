@@ -88,7 +88,8 @@ pub fn fates(before: Heap, after: Heap, live: [Id], pairing: Pairing) -> Fates {
   Fates { is_gone, is_needed }
 }
 
-fn take_one(edit counts: Map<u64, Int>, fingerprint: u64) -> Bool {
+// Returns false if there are none left.
+pub fn take_one(edit counts: Map<u64, Int>, fingerprint: u64) -> Bool {
   edit count = counts.get(fingerprint) else return false
   if count == 0 { return false }
   count -= 1

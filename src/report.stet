@@ -5,6 +5,7 @@ import ./finding { Fault, Finding }
 import ./heap { Heap, Id, Slot }
 import ./image { Range, hex }
 import ./judge { Verdict }
+import ./paths { Paths }
 
 // How much to print. None means that there's no limit.
 pub data Detail { findings_per_fault: Int? = 3, runs_per_path: Int? = 24 }
@@ -81,6 +82,13 @@ fn Case.finding_text(self, finding: Finding) -> Text {
   match finding.subject {
     :reference(slot) => @reference_text(slot, finding.fault)
     :gone(id) => "{@path(id)}, which was at {hex(@before.address_of(id))}"
+    :leftover(id) => @leftover_text(id)
+    :pinned(id) => {
+      path = @garbage_paths().to_object(@before, id, @detail.runs_per_path)
+      "{path}, which was at {hex(@before.address_of(id))}"
+    }
+    :spare_copy(original, spare) =>
+      "{hex(@after.address_of(spare))} is a copy of {@path(original)} that no root leads to"
     :contents(id) => "{@located(id)}: {@change_text(id)}"
     :mark(id) => @located(id)
     :space(flaw) => @flaw_text(flaw)
@@ -124,6 +132,19 @@ fn Case.place_text(self, address: u64) -> Text {
     :inside(id, distance) => "{distance.with_noun("byte")} into {@survivor_text(id)}"
     :declared => "in free space or padding"
     :unowned => "where there's no object"
+  }
+}
+
+fn Case.garbage_paths(self) -> read Paths {
+  @diagnosis.garbage_paths else panic("garbage is always found with its paths")
+}
+
+fn Case.leftover_text(self, id: Id) -> Text {
+  path = @garbage_paths().to_object(@after, id, @detail.runs_per_path)
+  if @garbage_paths().is_head(id) {
+    "{path}, which no root leads to"
+  } else {
+    "{path} at {hex(@after.address_of(id))}"
   }
 }
 

@@ -1,3 +1,5 @@
+import ./collector { Damage, Layout }
+import ./generate { Shape }
 import ./image { Image }
 import ./order { Order }
 import ./sketch { sketch }
@@ -181,4 +183,93 @@ test "twins that were cut off aren't called lost" {
     "roots[0].0.0 is null, but its object was at 0x1038",
     "roots[0].0.1 is null, but its object was at 0x1048",
   ]
+}
+
+test "garbage has a path from the head of its dead structure" {
+  heap = "a | a z y>z x>a,y,z"
+  expect in_place(heap, heap) == [
+    "FAIL: leftover garbage",
+    "0x1038, which no root leads to",
+    "0x1038.1 at 0x1020",
+    "0x1038.2 at 0x1010",
+  ]
+}
+
+test "garbage that hangs from a cycle starts on the cycle" {
+  heap = "a | a tail x>y y>x,tail"
+  expect in_place(heap, heap) == [
+    "FAIL: leftover garbage (cycles)",
+    "0x1038, which no root leads to",
+    "0x1038.0 at 0x1020",
+    "0x1038.1 at 0x1010",
+  ]
+}
+
+test "garbage is blamed on data only if that explains all of it" {
+  var before = sketch(0x1000, "a | a=0123456789abcdef x>y y z")
+  var after = sketch(0x1000, "a | a=0123456789abcdef x>y y free:16")
+  before.bytes.store_le64(16, 0x1018)
+  after.bytes.store_le64(16, 0x1018)
+  expect essentials(report_on(before, after)) == [
+    "FAIL: leftover garbage (held by data)",
+    "roots[0].data[8], which was at 0x1018",
+    "roots[0].data[8].0, which was at 0x1030",
+  ]
+  expect essentials(report_on(before, before))[0] == "FAIL: leftover garbage"
+}
+
+test "a spare copy of a live object, and an object from nowhere" {
+  expect copied("a | a>b b", "a | a>b b b2=b new") == [
+    "FAIL: leftover garbage, spare copy",
+    "0x2038, which no root leads to",
+    "0x2028 is a copy of roots[0].0 that no root leads to",
+  ]
+}
+
+type FewObjects = Int where 0 <= it <= 40
+
+test "whatever the damage, a failure has at least one finding" (
+  shape: Shape,
+  count: FewObjects,
+  layout: Layout,
+  seed: u64,
+  damages: List<Damage>,
+) {
+  before = generate.heap(shape, count, seed)
+  after = collector.damaged(before, collector.collect(before, layout, seed), damages)
+  report = report_on(before, after, none, Detail { findings_per_fault: none })
+  expect report.starts_with("PASS: ")
+    or report.starts_with("FAIL: there were")
+    or report.contains("\n  - ")
+}
+
+// In these shapes no two objects are alike, so a guess about an object can't go wrong.
+table Distinct | shape: Shape {
+  list         | :list
+  diamonds     | :diamonds
+  ring         | :ring
+  tangle       | :tangle
+}
+
+test "one stale reference is reported as just that" (
+  distinct: Distinct,
+  count: FewObjects,
+  is_sliding: Bool,
+  seed: u64,
+  choice: u16,
+) {
+  before = generate.heap(distinct.shape, count + 3, seed)
+  layout: Layout = if is_sliding { :sliding } else { :scattered }
+  var after = collector.collect(before, layout, seed)
+  holders = collector.breadth_first(before)
+  at = Int(choice) % holders.size
+  stale = before.bytes.load_le64(Int(holders[at] - before.base) + 8)
+  field = Int(collector.breadth_first(after)[at] - after.base) + 8
+  if after.bytes.load_le64(field) == stale { return }
+
+  after.bytes.store_le64(field, stale)
+  lines = essentials(report_on(before, after))
+  expect lines.size == 2 and lines[0] == "FAIL: stale reference"
+  expect lines[1].contains(".0 still holds {hex(stale)}")
+    or lines[1].contains("} still holds {hex(stale)}")
 }
