@@ -30,7 +30,7 @@ pub table Fault    | title: Str                        | mistake: Str {
 
 // What a finding is about. An id is one from before the collection, unless it says otherwise.
 pub type Subject =
-  | reference(Slot)
+  | reference(Slot, is_object_gone: Bool)
   | gone(Id)
   | leftover(Id)  // The id is from after.
   | pinned(Id)

@@ -39,7 +39,7 @@ pub fn findings(
   var found = List<Finding>(), is_unreported = copy is_gone
   for slot in slots {
     :object(original) = before.target_in(slot) else {
-      found.push(Finding { fault: :misdirected, subject: :reference(slot) })
+      found.push(Finding { fault: :misdirected, subject: :reference(slot, false) })
       continue
     }
 
@@ -56,7 +56,7 @@ pub fn findings(
       likeness(before.objects[original].fingerprint, place, after, walked.pairing),
       place,
     )
-    found.push(Finding { fault, subject: :reference(slot) })
+    found.push(Finding { fault, subject: :reference(slot, is_gone[original]) })
   }
 
   for id in paths.reached {

@@ -80,7 +80,7 @@ fn Case.write<E>(self, print: fn(Str) fails E) {
 
 fn Case.finding_text(self, finding: Finding) -> Text {
   match finding.subject {
-    :reference(slot) => @reference_text(slot, finding.fault)
+    :reference(slot, is_gone) => @reference_text(slot, is_gone, finding.fault)
     :gone(id) => "{@path(id)}, which was at {hex(@before.address_of(id))}"
     :leftover(id) => @leftover_text(id)
     :pinned(id) => {
@@ -106,7 +106,7 @@ fn Case.located(self, original: Id) -> Text {
   "{@path(original)} at {hex(@after.address_of(@diagnosis.pairing.survivor_of(original)))}"
 }
 
-fn Case.reference_text(self, slot: Slot, fault: Fault) -> Text {
+fn Case.reference_text(self, slot: Slot, is_gone: Bool, fault: Fault) -> Text {
   path = @diagnosis.paths.to_slot(@before, slot, @detail.runs_per_path)
   address = @after.address_in(@diagnosis.pairing.slot_after(slot))
   verb = if address == @before.address_in(slot) { "still holds" } else { "holds" }
@@ -118,8 +118,10 @@ fn Case.reference_text(self, slot: Slot, fault: Fault) -> Text {
   object = if is_shortest { "its object" } else { "the object {@path(original)}" }
   whereabouts = if @diagnosis.pairing.forward[original] is some(survivor) {
     "is now at {hex(@after.address_of(survivor))}"
+  } else if is_gone {
+    "is gone"
   } else {
-    "was at {hex(@before.address_of(original))}"
+    "seems to have survived elsewhere"
   }
 
   "{path} {actual}, but {object} {whereabouts}"

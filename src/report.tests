@@ -125,7 +125,7 @@ test "split sharing gives both paths, and isn't repeated for what the copy holds
 test "merged twins" {
   expect copied("a b | a=x b=x", "a a | a=x") == [
     "FAIL: merged objects",
-    "roots[1] holds 0x2000, the object roots[0], but its object was at 0x1010",
+    "roots[1] holds 0x2000, the object roots[0], but its object is gone",
   ]
 }
 
@@ -149,7 +149,7 @@ test "a stale reference, wherever it happens to land" {
 test "a lost object is reported once, and then what was lost with it" {
   expect copied("a | a>b,b b>c c", "a | a>0x1020,0x1020") == [
     "FAIL: lost object (never copied), lost object (behind another)",
-    "roots[0].0 still holds 0x1020, outside the heap, but its object was at 0x1020",
+    "roots[0].0 still holds 0x1020, outside the heap, but its object is gone",
     "roots[0].0.0, which was at 0x1038",
   ]
 }
@@ -158,13 +158,13 @@ test "the other ways to lose an object" {
   before = "a | a>b b>c c"
   expect in_place(before, "a | a>0x1018 free:24 c") == [
     "FAIL: lost object (freed while live)",
-    "roots[0].0 still holds 0x1018, in free space or padding, but its object was at 0x1018",
+    "roots[0].0 still holds 0x1018, in free space or padding, but its object is gone",
   ]
   expect in_place(before, "a | a>- free:24 c")
-    == ["FAIL: lost object (unlinked)", "roots[0].0 is null, but its object was at 0x1018"]
+    == ["FAIL: lost object (unlinked)", "roots[0].0 is null, but its object is gone"]
   expect in_place(before, "a | a>0x1018 junk:24 c") == [
     "FAIL: lost object (overwritten), bytes with no owner",
-    "roots[0].0 still holds 0x1018, where there's no object, but its object was at 0x1018",
+    "roots[0].0 still holds 0x1018, where there's no object, but its object is gone",
     "24 bytes at 0x1018",
   ]
 }
@@ -180,8 +180,8 @@ test "a reference that's simply wrong" {
 test "twins that were cut off aren't called lost" {
   expect copied("a | a>b b>c,d c=x d=x", "a | a>b b>-,- c=x d=x") == [
     "FAIL: wrong reference",
-    "roots[0].0.0 is null, but its object was at 0x1038",
-    "roots[0].0.1 is null, but its object was at 0x1048",
+    "roots[0].0.0 is null, but its object seems to have survived elsewhere",
+    "roots[0].0.1 is null, but its object seems to have survived elsewhere",
   ]
 }
 
