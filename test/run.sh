@@ -1,5 +1,52 @@
 #!/bin/sh
-# Tests the output and exit codes of the built program, $PROGRAM. It runs in an empty folder.
+# Judges a real collector, written in C, with and without its mistakes, and then on large heaps.
 set -eu
 
-"$PROGRAM" --help | grep -q usage
+command -v cc > /dev/null || { echo "there's no C compiler" > "$SKIP_FILE"; exit 0; }
+cc -O2 -o cheney "$(dirname "$0")/cheney.c"
+
+# Takes the exit code, a pattern for the report's first line, and the options for check.
+expect_verdict() {
+  expected_code=$1
+  pattern=$2
+  shift 2
+  code=0
+  timeout 60 "$PROGRAM" check before after "$@" > report || code=$?
+  if [ "$code" != "$expected_code" ] || ! head -n 1 report | grep -qx -- "$pattern"; then
+    echo "expected code $expected_code and '$pattern', but got code $code: $(head -n 5 report)"
+    exit 1
+  fi
+}
+
+expect_mistake() {
+  ./cheney before after "$1"
+  expect_verdict 1 "FAIL: $2"
+}
+
+"$PROGRAM" generate before
+expect_mistake skip-seen 'stale reference'
+expect_mistake copy-leaves-again 'split sharing'
+expect_mistake skip-last-field 'stale reference, lost object (never copied), lost object (behind another)'
+expect_mistake short-copy 'changed data'
+expect_mistake leave-marks 'mark left set'
+expect_mistake lose-a-word 'bytes with no owner'
+expect_mistake free-a-word 'live bytes given away'
+
+./cheney before after
+expect_verdict 1 'FAIL: wrong order' --order depth-first
+
+# At this size, anything quadratic would run out of time, and any recursion out of stack.
+for shape in mixed list diamonds ring twins wide decoys tangle; do
+  "$PROGRAM" generate before --shape $shape --objects 300000
+  ./cheney before after
+  expect_verdict 0 'PASS: 200,000 of 300,000 objects survived, .*' --order breadth-first
+  expect_mistake skip-seen 'stale reference'
+  cp before after
+  expect_verdict 1 'FAIL: leftover garbage.*' --all
+done
+
+"$PROGRAM" generate before --shape list --objects 3000000
+./cheney before after
+expect_verdict 0 'PASS: 2,000,000 of 3,000,000 objects survived, .*'
+expect_verdict 1 'FAIL: wrong order' --order depth-first  # A second root leads into the list.
+expect_mistake short-copy 'changed data'
