@@ -57,3 +57,10 @@ test "a range has to end inside the heap" {
   expect decode(file_of(Image { ..sample(), free: [range] })) fails :range_outside(_)
   expect decode(file_of(Image { ..sample(), padding: [range] })) fails :range_outside(_)
 }
+
+test "a refusal says what's wrong" {
+  expect "{Malformed.wrong_size(59, 40)}" == "its counts add up to 59 bytes, but it has 40"
+  expect "{Malformed.bad_base(12)}".starts_with("its base, 0xc, must be a nonzero multiple of 8")
+  expect "{Malformed.range_outside(Range { start: 1, size: 3 })}"
+    == "the range of 3 bytes at offset 1 runs past the end of the heap"
+}

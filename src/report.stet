@@ -29,9 +29,8 @@ pub fn write<E>(
       print("Likely mistake: Null or repeated roots were dropped. Each root has to keep its place.")
     }
     :incorrect(walked) => {
-      Case { before, after, diagnosis: diagnosis.of_walk(before, after, walked), detail }.write(
-        print
-      )
+      found = diagnosis.of_walk(before, after, walked)
+      Case { before, after, diagnosis: found, detail }.write(print)
     }
     :misordered(order, pairing, misplaced) => {
       found = diagnosis.of_order(before, pairing, misplaced)

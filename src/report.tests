@@ -2,6 +2,7 @@ import ./collector { Damage, Layout }
 import ./generate { Shape }
 import ./image { Image }
 import ./order { Order }
+import ./plain
 import ./sketch { sketch }
 
 fn report_on(
@@ -272,4 +273,31 @@ test "one stale reference is reported as just that" (
   expect lines.size == 2 and lines[0] == "FAIL: stale reference"
   expect lines[1].contains(".0 still holds {hex(stale)}")
     or lines[1].contains("} still holds {hex(stale)}")
+}
+
+test "one duplicate is reported as just that" (
+  distinct: Distinct,
+  count: FewObjects,
+  seed: u64,
+  slot: u16,
+) {
+  before = generate.heap(distinct.shape, count, seed)
+  correct = collector.collect(before, :scattered, seed)
+  after = collector.damaged(before, correct, [:redirect_to_copy(slot)])
+  objects = collector.breadth_first(correct)
+  was = correct.roots + objects.flat_map(address => plain.references(correct, address))
+  now = after.roots + objects.flat_map(address => plain.references(after, address))
+  for index, target in was {
+    if now[index] == target { continue }
+
+    lines = essentials(report_on(before, after))
+    if was.count(other => other == target) > 1 {
+      // Each reference to whichever copy was met second is a finding.
+      expect lines[0] == "FAIL: split sharing"
+      expect lines[1..].all(line => line.contains("a second copy"))
+    } else {
+      // Only one reference led to the object, so the original is left over.
+      expect lines.size == 2 and lines[0] == "FAIL: spare copy"
+    }
+  }
 }
