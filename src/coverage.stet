@@ -25,9 +25,9 @@ pub fn audit(blocks: [Block], heap_size: u32) -> List<Flaw> {
   claim result.is_empty() == every byte in 0..Int(heap_size) { owner_count(blocks, byte) == 1 }
 
   var flaws = List<Flaw>()
-  var covered: u32 = 0  // Where the blocks so far end.
-  var furthest = 0      // Which of them ends there.
-  spec var bad_byte = 0
+  var covered: u32 = 0   // Where the blocks so far end.
+  var furthest = 0       // Which of them ends there.
+  spec var bad_byte = 0  // For the proof, the first byte of the first flaw.
   for index, block in blocks {
     invariant covered <= heap_size
     invariant if flaws.is_empty() {
@@ -42,16 +42,12 @@ pub fn audit(blocks: [Block], heap_size: u32) -> List<Flaw> {
     end = start + block.range.size
     if flaws.is_empty() {
       spec bad_byte = Int(min(start, covered))
-      prove owner_count(blocks, bad_byte)
-        == owner_count(blocks[..index], bad_byte) + owner_count(blocks[index..], bad_byte)
     }
 
     if start > covered {
       prove every later in blocks[index..] { later.range.start >= start }
-      prove owner_count(blocks[index..], covered) == 0
       flaws.push(:gap(Range { start: covered, size: start - covered }))
     } else if start < covered {
-      prove owner_count(blocks[index..], start) >= 1
       shared = Range { start, size: min(end, covered) - start }
       flaws.push(:overlap(shared, blocks[furthest], block))
     }
@@ -60,7 +56,6 @@ pub fn audit(blocks: [Block], heap_size: u32) -> List<Flaw> {
   }
 
   if covered < heap_size {
-    prove if flaws.is_empty() { owner_count(blocks, covered) == 0 }
     flaws.push(:gap(Range { start: covered, size: heap_size - covered }))
   }
 

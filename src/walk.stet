@@ -125,7 +125,6 @@ fn Walk.finish(edit self, before: Heap, after: Heap) {
   }
 
   while @visited < @met.size {
-    invariant continues(old self, self) and @visited >= old @visited
     invariant if @differences.is_empty() {
       every i in old @visited..min(@visited, @met.size) {
         is_intact(before, after, @pairing, @met[i])
@@ -150,10 +149,7 @@ fn Walk.visit(edit self, before: Heap, after: Heap, original: Id) {
   }
 
   if old_fields.size != new_fields.size { return }
-  spec start = self
   for index, was in old_fields {
-    invariant continues(old self, self) and @visited == old @visited
-    invariant @differences.size >= start.differences.size
     invariant if @differences.is_empty() {
       every i in 0..index { agree(@pairing, old_fields[i], new_fields[i]) }
     }
