@@ -13,3 +13,12 @@
 5. A failure always says what's wrong, and each path that it gives is a shortest one.
 6. No image, however damaged, crashes the judge or takes it much more than linear time.
 7. Every generated heap is a valid exercise, and the same options give the same heap.
+
+## Other rules
+- An exercise has to be sound throughout: every byte has one owner, nothing is marked, and even garbage has no stray references.
+- A range of size 0 declares nothing. One that runs past the heap's end makes the file malformed, so nothing else is diagnosed.
+- If the number of roots changed, nothing else is diagnosed.
+- The order is only judged once the collection is otherwise correct.
+- A reference that still holds its old address is stale if its object survived, and a lost object if it didn't.
+- A lost object is reported once, at the nearest broken reference. Other broken references are each reported.
+- Objects that only a broken reference leads to or has cut off aren't reported as garbage.
