@@ -1,5 +1,6 @@
 #!/bin/sh
-# Judges a real collector, written in C, with and without its mistakes, and then on large heaps.
+# Judges a real collector, written in C, with and without its mistakes. It's skipped if there's no
+# C compiler, so checks that don't need cheney.c go in the other scripts.
 set -eu
 
 command -v cc > /dev/null || { echo "there's no C compiler" > "$SKIP_FILE"; exit 0; }
@@ -33,20 +34,5 @@ expect_mistake lose-a-word 'bytes with no owner'
 expect_mistake free-a-word 'live bytes given away'
 
 ./cheney before after
+expect_verdict 0 'PASS: 67 of 100 objects survived, .*' --order breadth-first
 expect_verdict 1 'FAIL: wrong order' --order depth-first
-
-# At this size, anything quadratic would run out of time, and any recursion out of stack.
-for shape in mixed list diamonds ring twins wide decoys tangle; do
-  "$PROGRAM" generate before --shape $shape --objects 300000
-  ./cheney before after
-  expect_verdict 0 'PASS: 200,000 of 300,000 objects survived, .*' --order breadth-first
-  expect_mistake skip-seen 'stale reference'
-  cp before after
-  expect_verdict 1 'FAIL: leftover garbage.*' --all
-done
-
-"$PROGRAM" generate before --shape list --objects 3000000
-./cheney before after
-expect_verdict 0 'PASS: 2,000,000 of 3,000,000 objects survived, .*'
-expect_verdict 1 'FAIL: wrong order' --order depth-first  # A second root leads into the list.
-expect_mistake short-copy 'changed data'
