@@ -42,7 +42,7 @@ pub fn survivors(before: Image, layout: Layout, seed: u64) -> List<u64> {
 // The unmoved and sliding layouts reuse the old heap's addresses, and the others copy to new ones.
 pub fn collect(before: Image, layout: Layout, seed: u64) -> Image {
   is_in_place = layout is :unmoved | :sliding
-  var after = Image { base: if is_in_place { before.base } else { before.base + (1 << 32) } }
+  var after = Image { base: if is_in_place { before.base } else { before.base ^ (1 << 40) } }
   var moved = Map<u64, u64>(), rng = random.new(seed)
   moved[0] = 0
   live = survivors(before, layout, seed)
@@ -94,7 +94,7 @@ pub type Damage =
 pub fn damaged(before: Image, correct: Image, damages: [Damage]) -> Image {
   var after = correct
   objects = breadth_first(correct)
-  if objects.is_empty() { return after }
+  old_addresses = breadth_first(before)
 
   // A slot is an offset in the heap, or -1 for the first root, -2 for the second, and so on.
   var slots = List.filled_by(correct.roots.size, index => -1 - index)
@@ -105,12 +105,20 @@ pub fn damaged(before: Image, correct: Image, damages: [Damage]) -> Image {
 
   var dropped_roots = 0
   for damage in damages {
+    is_possible = match damage {
+      :set_byte(_, _) | :add_range(_, _) => not after.bytes.is_empty()
+      :drop_range(_) | :swap_free_and_padding | :drop_root => true
+      :restore_old_address(_, _) => not objects.is_empty() and not old_addresses.is_empty()
+      else => not objects.is_empty()
+    }
+
+    if not is_possible { continue }
     match damage {
       :set_byte(at, value) => after.bytes[Int(at) % after.bytes.size] = value
       :clear_reference(slot) => store(edit after, pick(slots, slot), 0)
       :redirect(slot, object) => store(edit after, pick(slots, slot), pick(objects, object))
       :restore_old_address(slot, object) =>
-        store(edit after, pick(slots, slot), pick(breadth_first(before), object))
+        store(edit after, pick(slots, slot), pick(old_addresses, object))
       :redirect_to_copy(slot) => {
         target = load(correct, pick(slots, slot))
         if target != 0 {

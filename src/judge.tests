@@ -1,4 +1,5 @@
 import ./collector { Damage, Layout }
+import ./exercise { Exercise }
 import ./generate { Shape }
 import ./image { Image, Range }
 import ./plain
@@ -82,6 +83,51 @@ test "after any damage, the verdict is the plain judge's" (
   before = generate.heap(shape, count, seed)
   after = collector.damaged(before, collector.collect(before, layout, seed), damages)
   expect (decide(Heap(before), Heap(after)) is :correct(_)) == plain.passes(before, after)
+}
+
+test "any exercise is accepted, and a correct collection of it passes" (
+  drawn: Exercise,
+  layout: Layout,
+) {
+  before = drawn.image()
+  after = collector.collect(before, layout, drawn.seed)
+  expect plain.is_exercise(before) and plain.passes(before, after)
+  expect check_exercise(Heap(before)) succeeds
+  expect decide(Heap(before), Heap(after)) is :correct(_)
+}
+
+test "on any exercise, the verdict is the plain judge's" (
+  drawn: Exercise,
+  layout: Layout,
+  damages: FewDamages,
+) {
+  before = drawn.image()
+
+  // The second collector frees nothing, which is correct only if there's no garbage.
+  for returned in [collector.collect(before, layout, drawn.seed), before] {
+    after = collector.damaged(before, returned, damages)
+    expect (decide(Heap(before), Heap(after)) is :correct(_)) == plain.passes(before, after)
+  }
+}
+
+test "a damaged exercise is accepted just if the plain judge accepts it" (
+  drawn: Exercise,
+  damages: FewDamages,
+) {
+  before = collector.damaged(drawn.image(), drawn.image(), damages)
+  expect (check_exercise(Heap(before)) succeeds) == plain.is_exercise(before)
+}
+
+test "whichever bit of a file is flipped, both judges agree on it" {
+  before = sketch(0x1000, "a - | dead>a a=x>b,c free:3 pad:5 b=>c c=x>a,- free:9")
+  file = image.encode(each(before, collector.collect(before, :unmoved, 0))) else panic("it's small")
+  for bit in 0..8 * file.size {
+    var flipped = file
+    flipped[bit / 8] ^= u8(1) << (bit % 8)
+    found = image.decode(flipped) catch _ { continue }
+    expect (check_exercise(Heap(found)) succeeds) == plain.is_exercise(found)
+    expect (decide(Heap(before), Heap(found)) is :correct(_)) == plain.passes(before, found)
+  }
 }
 
 // Nothing but the graph tells these objects apart, which is the hardest case for the pairing.

@@ -1,5 +1,7 @@
 import ./collector { Layout }
+import ./exercise { Exercise }
 import ./generate { Shape }
+import ./image { Image }
 import ./judge
 import ./sketch { sketch }
 
@@ -25,7 +27,16 @@ test "a collection passes just the orders that it's in" (
   order: Order,
   seed: u64,
 ) {
-  before = generate.heap(shape, count % 40, seed)
+  expect_order_verdict(generate.heap(shape, count % 40, seed), layout, order, seed)
+}
+
+test "so does a collection of any exercise" (drawn: Exercise, layout: Layout) {
+  for order in Order.all {
+    expect_order_verdict(drawn.image(), layout, order, drawn.seed)
+  }
+}
+
+fn expect_order_verdict(before: Image, layout: Layout, order: Order, seed: u64) {
   after = collector.collect(before, layout, seed)
   wanted = Layout.from_name(order.name) else panic("each order is a layout too")
   is_in_order = if order is :unmoved {

@@ -1,3 +1,4 @@
+import ./exercise { Exercise }
 import ./generate { Shape }
 import ./heap { Target }
 import ./sketch { sketch }
@@ -45,7 +46,14 @@ test "each path leads to its object, and no reference is a shortcut" (
   count: u8,
   seed: u64,
 ) {
-  found = Heap(generate.heap(shape, count, seed))
+  expect_shortest_paths(Heap(generate.heap(shape, count, seed)))
+}
+
+test "the paths in any exercise are shortest too" (drawn: Exercise) {
+  expect_shortest_paths(Heap(drawn.image()))
+}
+
+fn expect_shortest_paths(found: Heap) {
   paths = Paths.from_roots(found)
   var steps = Map<Id, Int>()
   for id in paths.reached {

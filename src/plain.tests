@@ -50,14 +50,31 @@ pub fn passes(before: Image, after: Image) -> Bool {
     }
   }
 
-  var owners = List.filled(after.bytes.size, 0)
-  for (_, now) in pairs {
-    for byte in 0..object_size(after, now) { owners[Int(now - after.base) + byte] += 1 }
+  owner_counts(after, pairs.map(pair => pair.1)).all(count => count == 1)
+}
+
+fn owner_counts(image: Image, objects: [u64]) -> List<Int> {
+  var owners = List.filled(image.bytes.size, 0)
+  for address in objects {
+    for byte in 0..object_size(image, address) { owners[Int(address - image.base) + byte] += 1 }
   }
 
-  for range in after.free + after.padding {
+  for range in image.free + image.padding {
     for byte in range.start..range.start + range.size { owners[byte] += 1 }
   }
 
-  owners.all(count => count == 1)
+  owners
+}
+
+pub fn is_exercise(image: Image) -> Bool {
+  // The first byte that has no owner yet has to start an object.
+  var objects = List<u64>()
+  while owner_counts(image, objects).find(0) is some(at) {
+    if not is_object(image, image.base + u64(at)) { return false }
+    objects.push(image.base + u64(at))
+  }
+
+  held = image.roots + objects.flat_map(address => references(image, address))
+  owner_counts(image, objects).all(count => count == 1)
+    and held.all(address => address == 0 or objects.has(address))
 }

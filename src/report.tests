@@ -1,4 +1,5 @@
 import ./collector { Damage, Layout }
+import ./exercise { Exercise }
 import ./generate { Shape }
 import ./image { Image }
 import ./order { Order }
@@ -238,10 +239,38 @@ test "whatever the damage, a failure has at least one finding" (
 ) {
   before = generate.heap(shape, count, seed)
   after = collector.damaged(before, collector.collect(before, layout, seed), damages)
+  expect_explained(before, after)
+}
+
+test "on any exercise, a failure has a finding, even if an unrelated heap comes back" (
+  drawn: Exercise,
+  other: Exercise,
+  layout: Layout,
+  damages: List<Damage>,
+) {
+  before = drawn.image()
+  unrelated = Exercise { ..other, roots: drawn.roots }.image()
+  for returned in [collector.collect(before, layout, drawn.seed), before, unrelated] {
+    expect_explained(before, returned)
+    expect_explained(before, collector.damaged(before, returned, damages))
+  }
+}
+
+fn expect_explained(before: Image, after: Image) {
   report = report_on(before, after, none, Detail { findings_per_fault: none })
+  expect report.starts_with("PASS: ") == plain.passes(before, after)
   expect report.starts_with("PASS: ")
     or report.starts_with("FAIL: there were")
     or report.contains("\n  - ")
+}
+
+test "if nothing is freed, each dead object is reported once, as garbage" (drawn: Exercise) {
+  before = drawn.image()
+  dead_count = drawn.nodes.size - collector.breadth_first(before).size
+  if dead_count == 0 { return }
+  lines = essentials(report_on(before, before, none, Detail { findings_per_fault: none }))
+  expect lines[0].starts_with("FAIL: leftover garbage") and not lines[0].has(',')
+  expect lines.size == 1 + dead_count and Set.of(lines).size == lines.size
 }
 
 // In these shapes no two objects are alike, so a guess about an object can't go wrong.

@@ -34,18 +34,18 @@ fn size_of(word: Str) -> Int {
   8 + 8 * object.references.size + object.contents.size.round_up(8)
 }
 
-fn address_of(reference: Str, addresses: Map<Text, Int>) -> u64 {
+fn address_of(reference: Str, addresses: Map<Text, u64>) -> u64 {
   if reference == "-" { return 0 }
   (name, distance) = reference.cut('+')
-  u64((addresses.get(name) else number(name)) + number(distance else "0"))
+  (addresses.get(name) else u64(number(name))) + u64(number(distance else "0"))
 }
 
 pub fn sketch(base: u64, text: Str) -> Image {
   (roots, some(blocks)) = text.cut('|') else panic("a sketch has a |")
-  var addresses = Map<Text, Int>(), next = Int(base)
+  var addresses = Map<Text, u64>(), next = base
   for word in blocks.words() {
     addresses[piece(word).name] = next
-    next += size_of(word)
+    next += u64(size_of(word))
   }
 
   var image = Image { base, roots: roots.words().map(root => address_of(root, addresses)) }
