@@ -3,6 +3,7 @@
 // The bytes that aren't declared free or padding are read as objects, one after another. So objects
 // never overlap each other, and however damaged a heap is, no byte is read as part of two.
 import ./coverage { Block, Flaw }
+import ./fingerprint
 import ./header { Header }
 import ./image { Image, Offset, Range, null, word_size }
 import ./start_index { StartIndex }
@@ -14,7 +15,7 @@ pub data Object {
   offset: u32,
   header: Header,
   first_field: u32,  // Where its references start in Heap.fields.
-  fingerprint: u64,  // A hash of its shape and data, which don't change when it moves.
+  fingerprint: u64,
 }
 
 // What a reference leads to. A stray one is neither null nor the address of an object.
@@ -81,9 +82,9 @@ fn scan(image: Image) -> (List<Block>, List<Object>) {
       at = max(at, block.range.end())
     } else if header_at(image.bytes, at) is some(found) {
       offset = u32(at)
-      fingerprint = fingerprint_of(found, image.bytes[at + found.data_start()..][..found.data_size])
+      hash = fingerprint.of(found, image.bytes[at + found.data_start()..][..found.data_size])
       blocks.push(Block { range: Range { start: offset, size: u32(found.size()) }, owner: :object })
-      objects.push(Object { offset, header: found, first_field: field_total, fingerprint })
+      objects.push(Object { offset, header: found, first_field: field_total, fingerprint: hash })
       field_total += found.field_count
       at += found.size()
     } else {
@@ -100,17 +101,6 @@ fn header_at(bytes: [u8], at: Int) -> Header? {
   if at % word_size != 0 { return none }
   found = try header.decode(try bytes.le64(at))
   if found.size() <= bytes.size - at { found } else { none }
-}
-
-fn fingerprint_of(shape: Header, contents: [u8]) -> u64 {
-  var hash = mix(Header { ..shape, mark: 0 }.encode())
-  for word in contents.chunks(word_size) { hash = mix(hash ^ word.load_le64_padded()) }
-  hash
-}
-
-fn mix(word: u64) -> u64 {
-  product = word *% 0x9E37_79B9_7F4A_7C15
-  product ^ (product >> 32)
 }
 
 // Returns none if the address is outside the heap.

@@ -14,6 +14,21 @@ expect("FAIL: changed data", image(roots, huge), image(roots, huge[:-1] + b"x"))
 copies = [BASE] + [BASE + len(huge)] * (MANY - 1)
 expect("FAIL: split sharing", image(roots, huge), image(copies, huge + huge))
 
+# The same again, where the two huge objects differ but have one fingerprint, as a search found.
+one, other = (huge[:-8] + words(last) for last in [0xCF52F98D42924BA2, 0x8CF00F22F66E3B8F])
+expect("FAIL: changed data", image(roots, one), image(roots, other))
+
+# If they didn't collide, this would be a wrong reference.
+expect("FAIL: split sharing", image(roots, one + other), image(copies, one + other))
+
+# Many small objects with one fingerprint trade places.
+one, other = (header(0, 8) + words(data) for data in [0xE56A509D12EFDB12, 0x0F03FC45F02A8500])
+each = [BASE + 16 * i for i in range(MANY)]
+mixture = (one + other) * (MANY // 2)
+expect("FAIL: changed data", image(each, mixture), image(each[::-1], mixture))
+expect("FAIL: wrong reference", image(each, mixture), image([0] * MANY, mixture))
+expect("FAIL: leftover garbage", image([], mixture), image([], mixture))
+
 # Every word looks like the header of a huge object, and a root points at each of the first many.
 headers = header(0, size) * (size // 8 + 1)
 inside = [BASE + 8 * i for i in range(MANY)]
