@@ -38,6 +38,8 @@ pub type Heap {
 }
   claim @flaws.is_empty()
     == every byte in 0..@image.bytes.size { coverage.owner_count(@blocks, byte) == 1 }
+  claim @starts.offsets == @objects.map(object => object.offset)
+  claim @starts.heap_size == @image.bytes.size
 
 pub fn Heap.new(take image: Image) -> Heap {
   (blocks, objects) = scan(image)
@@ -72,10 +74,20 @@ fn declared_blocks(image: Image) -> List<Block> {
 }
 
 fn scan(image: Image) -> (List<Block>, List<Object>) {
+  claim start_index.are_starts(result.1.map(object => object.offset), image.bytes.size)
+
   declared = declared_blocks(image)
   var blocks = List<Block>(), objects = List<Object>()
   var at = 0, next_declared = 0, field_total: u32 = 0
   while at < image.bytes.size or next_declared < declared.size {
+    invariant every object in objects {
+      object.offset < min(at, image.bytes.size) and object.offset % 8 == 0
+    }
+
+    invariant every j in 0..objects.size {
+      every i in 0..j { objects[i].offset < objects[j].offset }
+    }
+
     if declared.get(next_declared) is some(block) and block.range.start <= at {
       blocks.push(block)
       next_declared += 1
@@ -112,7 +124,7 @@ pub fn Heap.offset_of(self, address: u64) -> Offset? {
 pub fn Heap.resolve(self, address: u64) -> Target {
   if address == null { return :null }
   offset = @offset_of(address) else return :stray
-  if @starts.has(offset) and @starts.last_up_to(offset) is some(id) { :object(id) } else { :stray }
+  if @starts.find(offset) is some(id) { :object(id) } else { :stray }
 }
 
 pub fn Heap.place_of(self, address: u64) -> Place {
