@@ -6,7 +6,10 @@ import ./coverage { Block, Flaw }
 import ./fingerprint
 import ./header { Header }
 import ./image { Image, Offset, Range, null, word_size }
+import ./layout
 import ./start_index { StartIndex }
+
+part proofs/heap
 
 // An object's position in its heap's list of objects, which is in address order.
 pub type Id = u32
@@ -36,10 +39,47 @@ pub type Heap {
   fields: List<Target>,
   starts: StartIndex,
 }
-  claim @flaws.is_empty()
-    == every byte in 0..@image.bytes.size { coverage.owner_count(@blocks, byte) == 1 }
-  claim @starts.offsets == @objects.map(object => object.offset)
-  claim @starts.heap_size == @image.bytes.size
+  // The objects are in the image, in address order.
+  claim every object in @objects { is_header_at(@image, object.offset, object.header) }
+  claim are_apart(@objects)
+  // There's a flaw just if some byte isn't in exactly one object, free range or padding range.
+  claim @flaws.is_empty() == layout.is_tiled_by(@image, offsets_of(@objects))
+  claim are_blocks_of(@image, @objects, @blocks)
+  claim @starts.offsets == offsets_of(@objects) and @starts.heap_size == @image.bytes.size
+
+pub spec fn offsets_of(objects: [Object]) -> [u32] { objects.map(object => object.offset) }
+
+pub spec fn is_header_at(image: Image, at: Int, found: Header) -> Bool {
+  opaque
+
+  claim if result {
+    at % 8 == 0 and 0 <= at and at + found.size() <= image.bytes.size
+  }
+
+  claim if result { layout.end(image, at) == at + found.size() }
+
+  layout.is_object(image, at)
+    and found.mark == layout.mark(image, at)
+    and found.field_count == layout.field_count(image, at)
+    and found.data_size == layout.data_size(image, at)
+}
+
+pub spec fn are_apart(objects: [Object]) -> Bool {
+  every j in 0..objects.size {
+    every i in 0..j {
+      objects[i].offset + objects[i].header.size() <= objects[j].offset
+    }
+  }
+}
+
+// Whether the blocks give each byte as many owners as the objects and the declared ranges do.
+spec fn are_blocks_of(image: Image, objects: [Object], blocks: [Block]) -> Bool {
+  opaque
+  every byte: Int {
+    coverage.owner_count(blocks, byte)
+      == layout.objects_over(image, offsets_of(objects), byte) + layout.declared_over(image, byte)
+  }
+}
 
 pub fn Heap.new(take image: Image) -> Heap {
   (blocks, objects) = scan(image)
@@ -66,6 +106,10 @@ pub fn Heap.new(take image: Image) -> Heap {
 }
 
 fn declared_blocks(image: Image) -> List<Block> {
+  claim every byte: Int {
+    coverage.owner_count(result, byte) == layout.declared_over(image, byte)
+  }
+
   var blocks = image.free.map(range => Block { range, owner: :free })
     + image.padding.map(range => Block { range, owner: :padding })
   blocks.retain(block => block.range.size > 0)
@@ -74,25 +118,31 @@ fn declared_blocks(image: Image) -> List<Block> {
 }
 
 fn scan(image: Image) -> (List<Block>, List<Object>) {
-  claim start_index.are_starts(result.1.map(object => object.offset), image.bytes.size)
+  claim every object in result.1 { is_header_at(image, object.offset, object.header) }
+  claim are_apart(result.1)
+  claim are_blocks_of(image, result.1, result.0)
 
   declared = declared_blocks(image)
   var blocks = List<Block>(), objects = List<Object>()
   var at = 0, next_declared = 0, field_total: u32 = 0
   while at < image.bytes.size or next_declared < declared.size {
+    invariant 0 <= next_declared <= declared.size and are_apart(objects)
     invariant every object in objects {
-      object.offset < min(at, image.bytes.size) and object.offset % 8 == 0
+      is_header_at(image, object.offset, object.header)
+        and object.offset + object.header.size() <= at
     }
 
-    invariant every j in 0..objects.size {
-      every i in 0..j { objects[i].offset < objects[j].offset }
+    invariant every byte: Int {
+      coverage.owner_count(blocks, byte)
+        == layout.objects_over(image, offsets_of(objects), byte)
+          + coverage.owner_count(declared[..next_declared], byte)
     }
 
     if declared.get(next_declared) is some(block) and block.range.start <= at {
       blocks.push(block)
       next_declared += 1
       at = max(at, block.range.end())
-    } else if header_at(image.bytes, at) is some(found) {
+    } else if header_at(image, at) is some(found) {
       offset = u32(at)
       hash = fingerprint.of(found, image.bytes[at + found.data_start()..][..found.data_size])
       blocks.push(Block { range: Range { start: offset, size: u32(found.size()) }, owner: :object })
@@ -109,7 +159,15 @@ fn scan(image: Image) -> (List<Block>, List<Object>) {
 }
 
 // Returns none unless there's an aligned header here, whose object ends inside the heap.
-fn header_at(bytes: [u8], at: Int) -> Header? {
+fn header_at(image: Image, at: Int) -> Header? {
+  claim if result is some(found) {
+    is_header_at(image, at, found)
+  } else {
+    not layout.is_object(image, at)
+  }
+
+  bytes = image.bytes
+  proof if 0 <= at <= bytes.size - 8 { header_bytes(bytes, at) }
   if at % word_size != 0 { return none }
   found = try header.decode(try bytes.le64(at))
   if found.size() <= bytes.size - at { found } else { none }

@@ -1,6 +1,6 @@
 // Decides whether a collection was correct.
-import ./coverage
 import ./heap { Heap }
+import ./layout
 import ./order { Misplaced, Order }
 import ./pairing { Pairing }
 import ./walk { Walk }
@@ -38,7 +38,7 @@ pub fn decide(before: Heap, after: Heap, required: Order? = none) -> Verdict {
 
   // No byte is leaked, or could be handed out while it's in use.
   claim if result is :correct(_) {
-    every byte in 0..after.image.bytes.size { coverage.owner_count(after.blocks, byte) == 1 }
+    layout.is_tiled_by(after.image, heap.offsets_of(after.objects))
   }
 
   if before.roots.size != after.roots.size { return :roots_changed }
