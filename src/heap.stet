@@ -44,6 +44,11 @@ pub type Heap {
   claim are_apart(@objects)
   // There's a flaw just if some byte isn't in exactly one object, free range or padding range.
   claim @flaws.is_empty() == layout.is_tiled_by(@image, offsets_of(@objects))
+  // The roots and the fields lead where the image's addresses do.
+  claim are_roots_of(@image, @objects, @roots) and are_fields_of(@image, @objects, @fields)
+  claim every object in @objects {
+    object.first_field + object.header.field_count <= @fields.size
+  }
   claim are_blocks_of(@image, @objects, @blocks)
   claim @starts.offsets == offsets_of(@objects) and @starts.heap_size == @image.bytes.size
 
@@ -72,6 +77,51 @@ pub spec fn are_apart(objects: [Object]) -> Bool {
   }
 }
 
+pub spec fn leads_to(image: Image, offsets: [u32], address: u64, target: Target) -> Bool {
+  opaque
+  match target {
+    :null => address == 0
+    :object(id) => address != 0 and id < offsets.size and address == image.base + offsets[id]
+    :stray => address != 0 and every at in offsets { address != image.base + at }
+  }
+}
+
+spec fn are_roots_of(image: Image, objects: [Object], roots: [Target]) -> Bool {
+  opaque
+  roots.size == image.roots.size
+    and every i, root in roots { leads_to(image, offsets_of(objects), image.roots[i], root) }
+}
+
+spec fn are_fields_of(image: Image, objects: [Object], fields: [Target]) -> Bool {
+  opaque
+  every object in objects {
+    has_fields(image, offsets_of(objects), fields, object, object.header.field_count)
+  }
+}
+
+// Whether the object's first `count` references are in their place among all the fields.
+spec fn has_fields(
+  image: Image,
+  offsets: [u32],
+  fields: [Target],
+  object: Object,
+  count: Int,
+) -> Bool {
+  object.first_field + count <= fields.size and every i in 0..count {
+    leads_to(
+      image,
+      offsets,
+      layout.reference(image, object.offset, i),
+      fields[object.first_field + i],
+    )
+  }
+}
+
+// Where the references of the object with this number start.
+spec fn fields_before(objects: [Object], number: Int) -> Int {
+  if objects.get(number - 1) is some(last) { last.first_field + last.header.field_count } else { 0 }
+}
+
 // Whether the blocks give each byte as many owners as the objects and the declared ranges do.
 spec fn are_blocks_of(image: Image, objects: [Object], blocks: [Block]) -> Bool {
   opaque
@@ -82,27 +132,50 @@ spec fn are_blocks_of(image: Image, objects: [Object], blocks: [Block]) -> Bool 
 }
 
 pub fn Heap.new(take image: Image) -> Heap {
+  claim result.image == old image
+
   (blocks, objects) = scan(image)
-  var heap = Heap {
+  starts = StartIndex(objects.map(object => object.offset), image.bytes.size)
+  Heap {
     flaws: coverage.audit(blocks, u32(image.bytes.size)),
-    starts: StartIndex(objects.map(object => object.offset), image.bytes.size),
-    roots: [],
-    fields: [],
+    roots: image.roots.map(address => target_at(image, starts, address)),
+    fields: read_fields(image, objects, starts),
     image,
     objects,
     blocks,
+    starts,
+  }
+}
+
+fn read_fields(image: Image, objects: [Object], starts: StartIndex) -> List<Target> {
+  proved require starts.heap_size == image.bytes.size
+  proved require every id, object in objects { object.first_field == fields_before(objects, id) }
+  claim every object in objects {
+    has_fields(image, starts.offsets, result, object, object.header.field_count)
   }
 
   var fields = List<Target>()
-  for id, object in heap.objects {
-    for index in 0..object.header.field_count {
-      fields.push(heap.resolve(heap.address_in(:field(Id(id), index))))
+  for id, object in objects {
+    invariant fields.size == fields_before(objects, id)
+    invariant every i in 0..id {
+      has_fields(image, starts.offsets, fields, objects[i], objects[i].header.field_count)
+    }
+
+    spec earlier = fields
+    for index in 0..Int(object.header.field_count) {
+      invariant fields.size == object.first_field + index
+      invariant every i, target in earlier { fields[i] == target }
+      invariant has_fields(image, starts.offsets, fields, object, index)
+
+      fields.push(target_at(image, starts, field_address(image, object, index)))
     }
   }
 
-  heap.fields = fields
-  heap.roots = heap.image.roots.map(address => heap.resolve(address))
-  heap
+  fields
+}
+
+fn field_address(image: Image, object: Object, index: Int) -> u64 {
+  image.bytes.load_le64(Int(object.offset) + word_size * (1 + index))
 }
 
 fn declared_blocks(image: Image) -> List<Block> {
@@ -120,6 +193,7 @@ fn declared_blocks(image: Image) -> List<Block> {
 fn scan(image: Image) -> (List<Block>, List<Object>) {
   claim every object in result.1 { is_header_at(image, object.offset, object.header) }
   claim are_apart(result.1)
+  claim every id, object in result.1 { object.first_field == fields_before(result.1, id) }
   claim are_blocks_of(image, result.1, result.0)
 
   declared = declared_blocks(image)
@@ -137,6 +211,9 @@ fn scan(image: Image) -> (List<Block>, List<Object>) {
         == layout.objects_over(image, offsets_of(objects), byte)
           + coverage.owner_count(declared[..next_declared], byte)
     }
+
+    invariant every id, object in objects { object.first_field == fields_before(objects, id) }
+    invariant field_total == fields_before(objects, objects.size)
 
     if declared.get(next_declared) is some(block) and block.range.start <= at {
       blocks.push(block)
@@ -174,20 +251,25 @@ fn header_at(image: Image, at: Int) -> Header? {
 }
 
 // Returns none if the address is outside the heap.
-pub fn Heap.offset_of(self, address: u64) -> Offset? {
-  is_inside = address >= @image.base and address - @image.base < u64(@image.bytes.size)
-  if is_inside { Int(address - @image.base) } else { none }
+fn offset_of(image: Image, address: u64) -> Offset? {
+  is_inside = address >= image.base and address - image.base < u64(image.bytes.size)
+  if is_inside { Int(address - image.base) } else { none }
 }
 
-pub fn Heap.resolve(self, address: u64) -> Target {
+fn target_at(image: Image, starts: StartIndex, address: u64) -> Target {
+  proved require starts.heap_size == image.bytes.size
+  claim leads_to(image, starts.offsets, address, result)
+
   if address == null { return :null }
-  offset = @offset_of(address) else return :stray
-  if @starts.find(offset) is some(id) { :object(id) } else { :stray }
+  offset = offset_of(image, address) else return :stray
+  if starts.find(offset) is some(id) { :object(id) } else { :stray }
 }
+
+pub fn Heap.resolve(self, address: u64) -> Target { target_at(@image, @starts, address) }
 
 pub fn Heap.place_of(self, address: u64) -> Place {
   if address == null { return :null }
-  offset = @offset_of(address) else return :outside
+  offset = offset_of(@image, address) else return :outside
   if @starts.last_up_to(offset) is some(id) {
     distance = offset - @objects[id].offset
     if distance == 0 { return :object(id) }
@@ -206,8 +288,7 @@ pub fn Heap.address_of(self, id: Id) -> u64 { @address_at(@objects[id].offset) }
 pub fn Heap.address_in(self, slot: Slot) -> u64 {
   match slot {
     :root(index) => @image.roots[index]
-    :field(holder, index) =>
-      @image.bytes.load_le64(Int(@objects[holder].offset) + word_size * (1 + Int(index)))
+    :field(holder, index) => field_address(@image, @objects[holder], index)
   }
 }
 
@@ -219,11 +300,25 @@ pub fn Heap.target_in(self, slot: Slot) -> Target {
 }
 
 pub fn Heap.fields_of(self, id: Id) -> [Target] {
+  require id < @objects.size
+  claim result.size == layout.field_count(@image, @objects[id].offset)
+  claim every index, target in result {
+    leads_to(
+      @image,
+      offsets_of(@objects),
+      layout.reference(@image, @objects[id].offset, index),
+      target,
+    )
+  }
+
   object = @objects[id]
   @fields[object.first_field..][..object.header.field_count]
 }
 
 pub fn Heap.data_of(self, id: Id) -> [u8] {
+  require id < @objects.size
+  claim result == layout.contents(@image, @objects[id].offset)
+
   object = @objects[id]
   @image.bytes[Int(object.offset) + object.header.data_start()..][..object.header.data_size]
 }

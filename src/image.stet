@@ -55,8 +55,50 @@ pub fn hex(address: u64) -> Text { "0x{address.hex(1)}" }
 
 pub fn Range.end(self) -> Int { Int(@start) + Int(@size) }
 
+pub spec fn is_well_formed(image: Image) -> Bool {
+  image.bytes.size < 1 << 32
+    and image.base != 0
+    and image.base % 8 == 0
+    and image.base + image.bytes.size < 1 << 64
+    and are_inside(image.free, image.bytes.size)
+    and are_inside(image.padding, image.bytes.size)
+}
+
+pub spec fn are_inside(ranges: [Range], heap_size: Int) -> Bool {
+  every range in ranges { range.start + range.size <= heap_size }
+}
+
+// Whether the file holds this image, in the format above.
+pub spec fn holds(file: [u8], image: Image) -> Bool {
+  free_at = 32 + 8 * image.roots.size
+  padding_at = free_at + 8 * image.free.size
+  heap_at = padding_at + 8 * image.padding.size
+  file.size == heap_at + image.bytes.size
+    and file.starts_with("HEAPIMG1")
+    and file.load_le64(8) == image.base
+    and file.load_le32(16) == image.bytes.size
+    and file.load_le32(20) == image.roots.size
+    and file.load_le32(24) == image.free.size
+    and file.load_le32(28) == image.padding.size
+    and (every i, root in image.roots { file[32..free_at].load_le64(8 * i) == root })
+    and holds_ranges(file[free_at..padding_at], image.free)
+    and holds_ranges(file[padding_at..heap_at], image.padding)
+    and file[heap_at..] == image.bytes
+}
+
+spec fn holds_ranges(table: [u8], ranges: [Range]) -> Bool {
+  table.size == 8 * ranges.size and every i, range in ranges {
+    range.start == table.load_le32(8 * i) and range.size == table.load_le32(8 * i + 4)
+  }
+}
+
 // Takes the file, so that its buffer can become the heap without a second copy in memory.
 pub fn decode(take file: List<u8>) -> Image fails Malformed {
+  claim if succeeds { holds(old file, result) and is_well_formed(result) }
+  claim every image: Image {
+    if holds(old file, image) and is_well_formed(image) { succeeds and result == image }
+  }
+
   if file.size < preamble_size or not file.starts_with(magic) { fail :not_an_image }
   base = file.load_le64(8)
   heap_size = file.load_le32(16)
@@ -76,8 +118,22 @@ pub fn decode(take file: List<u8>) -> Image fails Malformed {
 }
 
 fn decode_ranges(table: [u8], heap_size: Offset) -> List<Range> fails Malformed {
+  proved require table.size % word_size == 0
+  claim if succeeds {
+    holds_ranges(table, result) and are_inside(result, heap_size)
+  }
+
+  claim every held: List<Range> {
+    if holds_ranges(table, held) and are_inside(held, heap_size) { succeeds }
+  }
+
   var ranges = List<Range>()
   for index in 0..table.size / word_size {
+    invariant ranges.size == index and are_inside(ranges, heap_size)
+    invariant every i, done in ranges {
+      done.start == table.load_le32(8 * i) and done.size == table.load_le32(8 * i + 4)
+    }
+
     at = index * word_size
     range = Range { start: table.load_le32(at), size: table.load_le32(at + 4) }
     if range.end() > heap_size { fail :range_outside(range) }

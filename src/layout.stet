@@ -14,6 +14,18 @@ pub spec fn end(image: Image, at: Int) -> Int {
   data_start(image, at) + (data_size(image, at) + 7) / 8 * 8
 }
 
+pub spec fn reference(image: Image, at: Int, index: Int) -> u64 {
+  image.bytes.le64(at + 8 + 8 * index) else 0
+}
+
+pub spec fn contents(image: Image, at: Int) -> [u8] {
+  if is_object(image, at) {
+    image.bytes[data_start(image, at)..][..data_size(image, at)]
+  } else {
+    []
+  }
+}
+
 // Whether the bytes here could be an object. Data and free space can look like one too.
 pub spec fn is_object(image: Image, at: Int) -> Bool {
   at % 8 == 0 and image.bytes.get(at) == 0xB1 and end(image, at) <= image.bytes.size
