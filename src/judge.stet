@@ -36,6 +36,9 @@ pub fn decide(before: Heap, after: Heap, required: Order? = none) -> Verdict {
     pairing.backward.size == after.objects.size and not pairing.backward.has(none)
   }
 
+  // None of those was garbage.
+  claim if result is :correct(pairing) { walk.pairs_only_live(before, pairing) }
+
   // No byte is leaked, or could be handed out while it's in use.
   claim if result is :correct(_) {
     layout.is_tiled_by(after.image, heap.offsets_of(after.objects))

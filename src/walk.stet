@@ -4,6 +4,7 @@
 // no search is needed. The walk notes each difference, and doesn't go past a reference that
 // differs.
 import ./heap { Heap, Id, Slot, Target }
+import ./liveness { is_live }
 import ./pairing { Pairing }
 
 // Each case names a place in the heap from before the collection.
@@ -32,8 +33,9 @@ pub spec fn all_agree(pairing: Pairing, was: [Target], now: [Target]) -> Bool {
 }
 
 pub spec fn is_intact(before: Heap, after: Heap, pairing: Pairing, original: Id) -> Bool {
-  original < pairing.forward.size
+  original < min(pairing.forward.size, before.objects.size)
     and pairing.forward[original] is some(survivor)
+    and survivor < after.objects.size
     and after.objects[survivor].header.mark == 0
     and before.data_of(original) == after.data_of(survivor)
     and all_agree(pairing, before.fields_of(original), after.fields_of(survivor))
@@ -47,7 +49,18 @@ pub spec fn is_faithful(before: Heap, after: Heap, pairing: Pairing) -> Bool {
   }
 }
 
-spec fn is_paired(pairing: Pairing, original: Id) -> Bool {
+// Whether no garbage is paired.
+pub spec fn pairs_only_live(before: Heap, pairing: Pairing) -> Bool {
+  every original: Id {
+    if is_paired(pairing, original) { is_live(before, original) }
+  }
+}
+
+spec fn are_live(heap: Heap, ids: [Id]) -> Bool {
+  every id in ids { is_live(heap, id) }
+}
+
+pub spec fn is_paired(pairing: Pairing, original: Id) -> Bool {
   original < pairing.forward.size and pairing.forward[original] is not none
 }
 
@@ -73,11 +86,14 @@ pub fn Walk.new(before: Heap, after: Heap) -> Walk {
   require before.roots.size == after.roots.size
   claim result.pairing.backward.size == after.objects.size
   claim if result.differences.is_empty() { is_faithful(before, after, result.pairing) }
+  claim pairs_only_live(before, result.pairing)
 
   var walk = Walk { pairing: Pairing(before.objects.size, after.objects.size) }
   spec start = walk
+  proof liveness.roots_are_live(before)
   for index, was in before.roots {
     invariant continues(start, walk) and walk.visited == 0
+    invariant are_live(before, walk.met)
     invariant if walk.differences.is_empty() {
       every i in 0..index { agree(walk.pairing, before.roots[i], after.roots[i]) }
     }
@@ -101,6 +117,7 @@ pub fn Walk.resume_from(edit self, before: Heap, after: Heap, original: Id, surv
 fn Walk.follow(edit self, before: Heap, after: Heap, was: Target, now: Target) -> Bool {
   claim continues(old self, self) and @visited == old @visited
   claim if result { agree(@pairing, was, now) }
+  claim @met == old @met or (was is :object(id) and @met == old @met + [id])
 
   if was is :null { return now is :null }
   (:object(original), :object(survivor)) = (was, now) else return false
@@ -120,11 +137,13 @@ fn Walk.meet(edit self, original: Id, survivor: Id) -> Bool {
 
 fn Walk.finish(edit self, before: Heap, after: Heap) {
   claim continues(old self, self)
+  claim if are_live(before, old @met) { are_live(before, @met) }
   claim if @differences.is_empty() {
     every i in old @visited..@met.size { is_intact(before, after, @pairing, @met[i]) }
   }
 
   while @visited < @met.size {
+    invariant if are_live(before, old @met) { are_live(before, @met) }
     invariant if @differences.is_empty() {
       every i in old @visited..min(@visited, @met.size) {
         is_intact(before, after, @pairing, @met[i])
@@ -139,6 +158,7 @@ fn Walk.finish(edit self, before: Heap, after: Heap) {
 fn Walk.visit(edit self, before: Heap, after: Heap, original: Id) {
   claim continues(old self, self) and @visited == old @visited
   claim if @differences.is_empty() { is_intact(before, after, @pairing, original) }
+  claim if is_live(before, original) and are_live(before, old @met) { are_live(before, @met) }
 
   survivor = @pairing.survivor_of(original)
   old_fields = before.fields_of(original)
@@ -149,7 +169,9 @@ fn Walk.visit(edit self, before: Heap, after: Heap, original: Id) {
   }
 
   if old_fields.size != new_fields.size { return }
+  proof if is_live(before, original) { liveness.fields_are_live(before, original) }
   for index, was in old_fields {
+    invariant if is_live(before, original) and are_live(before, old @met) { are_live(before, @met) }
     invariant if @differences.is_empty() {
       every i in 0..index { agree(@pairing, old_fields[i], new_fields[i]) }
     }
