@@ -49,6 +49,7 @@ pub type Heap {
   claim every object in @objects {
     object.first_field + object.header.field_count <= @fields.size
   }
+  claim every object in @objects { has_fingerprint(@image, object) }
   claim are_blocks_of(@image, @objects, @blocks)
   claim @starts.offsets == offsets_of(@objects) and @starts.heap_size == @image.bytes.size
 
@@ -122,6 +123,15 @@ spec fn fields_before(objects: [Object], number: Int) -> Int {
   if objects.get(number - 1) is some(last) { last.first_field + last.header.field_count } else { 0 }
 }
 
+pub spec fn has_fingerprint(image: Image, object: Object) -> Bool {
+  opaque
+  object.fingerprint == fingerprint.value(
+    object.header.field_count,
+    object.header.data_size,
+    layout.contents(image, object.offset),
+  )
+}
+
 // Whether the blocks give each byte as many owners as the objects and the declared ranges do.
 spec fn are_blocks_of(image: Image, objects: [Object], blocks: [Block]) -> Bool {
   opaque
@@ -192,6 +202,7 @@ fn declared_blocks(image: Image) -> List<Block> {
 
 fn scan(image: Image) -> (List<Block>, List<Object>) {
   claim every object in result.1 { is_header_at(image, object.offset, object.header) }
+  claim every object in result.1 { has_fingerprint(image, object) }
   claim are_apart(result.1)
   claim every id, object in result.1 { object.first_field == fields_before(result.1, id) }
   claim are_blocks_of(image, result.1, result.0)
@@ -213,6 +224,7 @@ fn scan(image: Image) -> (List<Block>, List<Object>) {
     }
 
     invariant every id, object in objects { object.first_field == fields_before(objects, id) }
+    invariant every object in objects { has_fingerprint(image, object) }
     invariant field_total == fields_before(objects, objects.size)
 
     if declared.get(next_declared) is some(block) and block.range.start <= at {

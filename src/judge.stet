@@ -27,25 +27,36 @@ pub type Verdict =
   | incorrect(Walk)
   | misordered(Order, Pairing, List<Misplaced>)  // It would be correct if no order were required.
 
-pub fn decide(before: Heap, after: Heap, required: Order? = none) -> Verdict {
+// What SPEC.md asks of a collection, if this pairing says where each object went.
+pub spec fn is_collection(before: Heap, after: Heap, pairing: Pairing) -> Bool {
   // What the roots lead to hasn't changed.
-  claim if result is :correct(pairing) { walk.is_faithful(before, after, pairing) }
+  walk.is_faithful(before, after, pairing)
+    // Each object in the returned heap stands for one from before, which wasn't garbage.
+    and pairing.backward.size == after.objects.size
+    and not pairing.backward.has(none)
+    and walk.pairs_only_live(before, pairing)
+    // No byte is leaked, or could be handed out while it's in use.
+    and layout.is_tiled_by(after.image, heap.offsets_of(after.objects))
+}
 
-  // Each object in the returned heap stands for one from before.
-  claim if result is :correct(pairing) {
-    pairing.backward.size == after.objects.size and not pairing.backward.has(none)
-  }
+pub fn decide(before: Heap, after: Heap, required: Order? = none) -> Verdict {
+  // Only a correct collection passes.
+  claim if result is :correct(pairing) { is_collection(before, after, pairing) }
 
-  // None of those was garbage.
-  claim if result is :correct(pairing) { walk.pairs_only_live(before, pairing) }
-
-  // No byte is leaked, or could be handed out while it's in use.
-  claim if result is :correct(_) {
-    layout.is_tiled_by(after.image, heap.offsets_of(after.objects))
+  // Every correct collection passes.
+  claim every pairing: Pairing {
+    if is_collection(before, after, pairing) and required is none { result is :correct(_) }
   }
 
   if before.roots.size != after.roots.size { return :roots_changed }
   walked = Walk(before, after)
+  proof if walked.differences.is_empty() { walk.live_is_paired(before, after, walked.pairing) }
+  prove every right: Pairing {
+    if is_collection(before, after, right) { walked.pairing.backward == right.backward }
+  } by {
+    prove walk.is_part_of(right, walked.pairing)
+  }
+
   is_correct = walked.differences.is_empty()
     and after.flaws.is_empty()
     and not walked.pairing.backward.has(none)

@@ -7,6 +7,8 @@ import ./heap { Heap, Id, Slot, Target }
 import ./liveness { is_live }
 import ./pairing { Pairing }
 
+part proofs/walk
+
 // Each case names a place in the heap from before the collection.
 pub type Difference = reference(Slot) | contents(Id) | mark(Id)
 
@@ -82,11 +84,30 @@ spec fn continues(earlier: Walk, later: Walk) -> Bool {
     }
 }
 
+// Whether the walk has made no wrong turn. If any pairing is faithful, the walk has found no
+// difference, and only that pairing's pairs.
+pub spec fn is_on_course(before: Heap, after: Heap, walk: Walk) -> Bool {
+  every right: Pairing {
+    if is_faithful(before, after, right) {
+      walk.differences.is_empty() and is_part_of(walk.pairing, right)
+    }
+  }
+}
+
+pub spec fn is_part_of(partial: Pairing, whole: Pairing) -> Bool {
+  every original: Id {
+    if is_paired(partial, original) {
+      is_paired(whole, original) and whole.forward[original] == partial.forward[original]
+    }
+  }
+}
+
 pub fn Walk.new(before: Heap, after: Heap) -> Walk {
   require before.roots.size == after.roots.size
   claim result.pairing.backward.size == after.objects.size
   claim if result.differences.is_empty() { is_faithful(before, after, result.pairing) }
   claim pairs_only_live(before, result.pairing)
+  claim is_on_course(before, after, result)
 
   var walk = Walk { pairing: Pairing(before.objects.size, after.objects.size) }
   spec start = walk
@@ -94,6 +115,7 @@ pub fn Walk.new(before: Heap, after: Heap) -> Walk {
   for index, was in before.roots {
     invariant continues(start, walk) and walk.visited == 0
     invariant are_live(before, walk.met)
+    invariant is_on_course(before, after, walk)
     invariant if walk.differences.is_empty() {
       every i in 0..index { agree(walk.pairing, before.roots[i], after.roots[i]) }
     }
@@ -118,10 +140,21 @@ fn Walk.follow(edit self, before: Heap, after: Heap, was: Target, now: Target) -
   claim continues(old self, self) and @visited == old @visited
   claim if result { agree(@pairing, was, now) }
   claim @met == old @met or (was is :object(id) and @met == old @met + [id])
+  claim every right: Pairing {
+    if is_faithful(before, after, right)
+        and is_part_of(old @pairing, right)
+        and agree(right, was, now) {
+      result and is_part_of(@pairing, right)
+    }
+  }
 
   if was is :null { return now is :null }
   (:object(original), :object(survivor)) = (was, now) else return false
   if @pairing.forward[original] is some(partner) { return partner == survivor }
+
+  proof if original < before.objects.size and survivor < after.objects.size {
+    heap.copies_share_a_fingerprint(before, after, original, survivor)
+  }
 
   // A bad reference can land on some other object, and pairing with that would mislead the rest of
   // the walk. Comparing fingerprints takes the same time however large the objects are.
@@ -137,12 +170,14 @@ fn Walk.meet(edit self, original: Id, survivor: Id) -> Bool {
 
 fn Walk.finish(edit self, before: Heap, after: Heap) {
   claim continues(old self, self)
+  claim if is_on_course(before, after, old self) { is_on_course(before, after, self) }
   claim if are_live(before, old @met) { are_live(before, @met) }
   claim if @differences.is_empty() {
     every i in old @visited..@met.size { is_intact(before, after, @pairing, @met[i]) }
   }
 
   while @visited < @met.size {
+    invariant if is_on_course(before, after, old self) { is_on_course(before, after, self) }
     invariant if are_live(before, old @met) { are_live(before, @met) }
     invariant if @differences.is_empty() {
       every i in old @visited..min(@visited, @met.size) {
@@ -158,6 +193,7 @@ fn Walk.finish(edit self, before: Heap, after: Heap) {
 fn Walk.visit(edit self, before: Heap, after: Heap, original: Id) {
   claim continues(old self, self) and @visited == old @visited
   claim if @differences.is_empty() { is_intact(before, after, @pairing, original) }
+  claim if is_on_course(before, after, old self) { is_on_course(before, after, self) }
   claim if is_live(before, original) and are_live(before, old @met) { are_live(before, @met) }
 
   survivor = @pairing.survivor_of(original)
@@ -171,6 +207,7 @@ fn Walk.visit(edit self, before: Heap, after: Heap, original: Id) {
   if old_fields.size != new_fields.size { return }
   proof if is_live(before, original) { liveness.fields_are_live(before, original) }
   for index, was in old_fields {
+    invariant if is_on_course(before, after, old self) { is_on_course(before, after, self) }
     invariant if is_live(before, original) and are_live(before, old @met) { are_live(before, @met) }
     invariant if @differences.is_empty() {
       every i in 0..index { agree(@pairing, old_fields[i], new_fields[i]) }
