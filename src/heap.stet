@@ -41,9 +41,11 @@ pub type Heap {
 }
   // The objects are in the image, in address order.
   claim every object in @objects { is_header_at(@image, object.offset, object.header) }
-  claim are_apart(@objects)
+  claim are_apart(@objects) and @objects.size <= @image.bytes.size
   // There's a flaw just if some byte isn't in exactly one object, free range or padding range.
   claim @flaws.is_empty() == layout.is_tiled_by(@image, offsets_of(@objects))
+  // If the bytes can be divided up without a flaw at all, these are the objects that do it.
+  claim is_only_tiling(@image, offsets_of(@objects))
   // The roots and the fields lead where the image's addresses do.
   claim are_roots_of(@image, @objects, @roots) and are_fields_of(@image, @objects, @fields)
   claim every object in @objects {
@@ -74,6 +76,15 @@ pub spec fn are_apart(objects: [Object]) -> Bool {
   every j in 0..objects.size {
     every i in 0..j {
       objects[i].offset + objects[i].header.size() <= objects[j].offset
+    }
+  }
+}
+
+pub spec fn is_only_tiling(image: Image, offsets: [u32]) -> Bool {
+  opaque
+  every others: List<u32> {
+    if layout.is_tiled_by(image, others) {
+      layout.is_tiled_by(image, offsets) and every at: u32 { others.has(at) == offsets.has(at) }
     }
   }
 }
@@ -145,6 +156,7 @@ pub fn Heap.new(take image: Image) -> Heap {
   claim result.image == old image
 
   (blocks, objects) = scan(image)
+  proof finds_every_tiling(image, objects)
   starts = StartIndex(objects.map(object => object.offset), image.bytes.size)
   Heap {
     flaws: coverage.audit(blocks, u32(image.bytes.size)),
@@ -193,6 +205,10 @@ fn declared_blocks(image: Image) -> List<Block> {
     coverage.owner_count(result, byte) == layout.declared_over(image, byte)
   }
 
+  claim every j in 0..result.size {
+    every i in 0..j { result[i].range.start <= result[j].range.start }
+  }
+
   var blocks = image.free.map(range => Block { range, owner: :free })
     + image.padding.map(range => Block { range, owner: :padding })
   blocks.retain(block => block.range.size > 0)
@@ -203,7 +219,9 @@ fn declared_blocks(image: Image) -> List<Block> {
 fn scan(image: Image) -> (List<Block>, List<Object>) {
   claim every object in result.1 { is_header_at(image, object.offset, object.header) }
   claim every object in result.1 { has_fingerprint(image, object) }
-  claim are_apart(result.1)
+  claim are_apart(result.1) and result.1.size <= image.bytes.size
+  claim every object in result.1 { layout.declared_over(image, object.offset) == 0 }
+  claim skips_no_object(image, offsets_of(result.1), image.bytes.size)
   claim every id, object in result.1 { object.first_field == fields_before(result.1, id) }
   claim are_blocks_of(image, result.1, result.0)
 
@@ -225,13 +243,23 @@ fn scan(image: Image) -> (List<Block>, List<Object>) {
 
     invariant every id, object in objects { object.first_field == fields_before(objects, id) }
     invariant every object in objects { has_fingerprint(image, object) }
+    invariant every object in objects { layout.declared_over(image, object.offset) == 0 }
+    invariant every block in declared[..next_declared] {
+      min(block.range.end(), image.bytes.size) <= at
+    }
+
+    invariant skips_no_object(image, offsets_of(objects), at)
+    invariant objects.size <= min(at, image.bytes.size)
     invariant field_total == fields_before(objects, objects.size)
 
     if declared.get(next_declared) is some(block) and block.range.start <= at {
+      prove every byte in at..block.range.end() { coverage.owner_count(declared, byte) > 0 }
       blocks.push(block)
       next_declared += 1
       at = max(at, block.range.end())
     } else if header_at(image, at) is some(found) {
+      prove every block in declared { block.range.end() <= at or block.range.start > at }
+      prove coverage.owner_count(declared, at) == 0
       offset = u32(at)
       hash = fingerprint.of(found, image.bytes[at + found.data_start()..][..found.data_size])
       blocks.push(Block { range: Range { start: offset, size: u32(found.size()) }, owner: :object })

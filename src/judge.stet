@@ -13,9 +13,39 @@ pub table Unfit | message: Str {
 }
 
 pub fn check_exercise(before: Heap) fails Unfit {
+  // It accepts every sound exercise, and nothing else.
+  spec found = heap.offsets_of(before.objects)
+  claim succeeds == layout.is_exercise(before.image, found)
+  claim every objects: List<u32> {
+    if layout.is_exercise(before.image, objects) { succeeds }
+  }
+
+  prove every objects: List<u32> {
+    if layout.is_exercise(before.image, objects) { layout.is_exercise(before.image, found) }
+  } by {
+    prove every address: u64 {
+      layout.is_null_or_object(before.image, objects, address)
+        == layout.is_null_or_object(before.image, found, address)
+    }
+  }
+
   if not before.flaws.is_empty() { fail :bad_coverage }
+  prove every index, root in before.image.roots {
+    (before.roots[index] is not :stray) == layout.is_null_or_object(before.image, found, root)
+  }
+
   if before.roots.has(:stray) { fail :stray }
   for id, object in before.objects {
+    invariant every i in 0..id { layout.is_sound(before.image, found, found[i]) }
+
+    prove every index in 0..Int(layout.field_count(before.image, found[id])) {
+      (before.fields_of(u32(id))[index] is not :stray) == layout.is_null_or_object(
+        before.image,
+        found,
+        layout.reference(before.image, found[id], index),
+      )
+    }
+
     if before.fields_of(u32(id)).has(:stray) { fail :stray }
     if object.header.mark != 0 { fail :marked }
   }

@@ -49,3 +49,20 @@ pub spec fn is_tiled_by(image: Image, objects: [u32]) -> Bool {
     objects_over(image, objects, byte) + declared_over(image, byte) == 1
   }
 }
+
+// Whether an image with these objects is fit to start an exercise.
+pub spec fn is_exercise(image: Image, objects: [u32]) -> Bool {
+  is_tiled_by(image, objects)
+    and (every root in image.roots { is_null_or_object(image, objects, root) })
+    and every at in objects { is_sound(image, objects, at) }
+}
+
+pub spec fn is_sound(image: Image, objects: [u32], at: Int) -> Bool {
+  mark(image, at) == 0 and every index in 0..Int(field_count(image, at)) {
+    is_null_or_object(image, objects, reference(image, at, index))
+  }
+}
+
+pub spec fn is_null_or_object(image: Image, objects: [u32], address: u64) -> Bool {
+  address == 0 or any at in objects { address == image.base + at }
+}

@@ -16,3 +16,98 @@ pub proof fn copies_share_a_fingerprint(before: Heap, after: Heap, original: Id,
     before.objects[original].fingerprint == after.objects[survivor].fingerprint
   }
 }
+
+// Whether each header below the limit was either read, or is inside an object or a declared range.
+spec fn skips_no_object(image: Image, offsets: [u32], limit: Int) -> Bool {
+  every at in 0..limit {
+    if layout.is_object(image, at) {
+      layout.objects_over(image, offsets, at) + layout.declared_over(image, at) > 0
+    }
+  }
+}
+
+spec fn is_scan(image: Image, offsets: [u32]) -> Bool {
+  skips_no_object(image, offsets, image.bytes.size)
+    and (every at in offsets {
+      layout.is_object(image, at) and layout.declared_over(image, at) == 0
+    })
+    and every byte: Int { layout.objects_over(image, offsets, byte) <= 1 }
+}
+
+proof fn finds_every_tiling(image: Image, objects: [Object]) {
+  require are_apart(objects), skips_no_object(image, offsets_of(objects), image.bytes.size)
+  require every object in objects {
+    is_header_at(image, object.offset, object.header)
+      and layout.declared_over(image, object.offset) == 0
+  }
+
+  claim is_only_tiling(image, offsets_of(objects))
+
+  offsets = offsets_of(objects)
+  prove every byte: Int { layout.objects_over(image, offsets, byte) <= 1 } by {
+    apart_share_no_byte(image, offsets, byte)
+  }
+
+  prove is_scan(image, offsets)
+  prove every others: List<u32> {
+    if layout.is_tiled_by(image, others) {
+      layout.is_tiled_by(image, offsets) and every at: u32 { others.has(at) == offsets.has(at) }
+    }
+  } by {
+    agree_below(image, offsets, others, 1 << 32)
+    prove every byte in 0..image.bytes.size {
+      layout.objects_over(image, offsets, byte) == layout.objects_over(image, others, byte)
+    } by {
+      cover_as_much(image, offsets, others, byte)
+      cover_as_much(image, others, offsets, byte)
+    }
+  }
+}
+
+proof fn cover_as_much(image: Image, these: [u32], those: [u32], byte: Int) {
+  require every at in these { those.has(at) }
+  claim if layout.objects_over(image, these, byte) > 0 {
+    layout.objects_over(image, those, byte) > 0
+  }
+}
+
+proof fn apart_share_no_byte(image: Image, offsets: [u32], byte: Int) {
+  require every j in 0..offsets.size {
+    every i in 0..j { layout.end(image, offsets[i]) <= offsets[j] }
+  }
+
+  claim layout.objects_over(image, offsets, byte) <= 1
+
+  if offsets.size > 0 {
+    apart_share_no_byte(image, offsets[..offsets.size - 1], byte)
+  }
+}
+
+// At the first offset where they differed, one of them would leave a gap or have an overlap.
+proof fn agree_below(image: Image, found: [u32], others: [u32], limit: Int) {
+  require is_scan(image, found), layout.is_tiled_by(image, others), limit <= 1 << 32
+  claim every at: u32 {
+    if at < limit { others.has(at) == found.has(at) }
+  }
+
+  if limit > 0 {
+    last = u32(limit - 1)
+    agree_below(image, found, others, limit - 1)
+    if found.has(last) { same_start(image, found, others, last) }
+    if others.has(last) { same_start(image, others, found, last) }
+  }
+}
+
+proof fn same_start(image: Image, these: [u32], those: [u32], start: u32) {
+  require these.has(start), layout.objects_over(image, these, start) <= 1
+  require every at in those {
+    if at < start { these.has(at) }
+  }
+
+  claim layout.objects_over(image, these, start) == 1
+  claim if layout.objects_over(image, those, start) > 0 { those.has(start) }
+
+  prove every at in these {
+    if at <= start < layout.end(image, at) { at == start }
+  }
+}
