@@ -69,13 +69,25 @@ pub spec fn is_collection(before: Heap, after: Heap, pairing: Pairing) -> Bool {
     and layout.is_tiled_by(after.image, heap.offsets_of(after.objects))
 }
 
-pub fn decide(before: Heap, after: Heap, required: Order? = none) -> Verdict {
-  // Only a correct collection passes.
-  claim if result is :correct(pairing) { is_collection(before, after, pairing) }
+pub spec fn is_solution(before: Heap, after: Heap, pairing: Pairing, required: Order?) -> Bool {
+  is_collection(before, after, pairing)
+    and if required is some(rule) { order.is_in_order(before, after, pairing, rule) } else { true }
+}
 
-  // Every correct collection passes.
+pub fn decide(before: Heap, after: Heap, required: Order? = none) -> Verdict {
+  // Only a correct collection passes, and only in the order that's required.
+  claim if result is :correct(pairing) { is_solution(before, after, pairing, required) }
+
+  // Every such collection passes.
   claim every pairing: Pairing {
-    if is_collection(before, after, pairing) and required is none { result is :correct(_) }
+    if is_solution(before, after, pairing, required) { result is :correct(_) }
+  }
+
+  // A student who is told that only the order is wrong can believe it.
+  claim if result is :misordered(rule, pairing, _) {
+    required == rule
+      and is_collection(before, after, pairing)
+      and not order.is_in_order(before, after, pairing, rule)
   }
 
   if before.roots.size != after.roots.size { return :roots_changed }
@@ -93,6 +105,14 @@ pub fn decide(before: Heap, after: Heap, required: Order? = none) -> Verdict {
   if not is_correct { return :incorrect(walked) }
 
   if required is some(rule) {
+    prove every right: Pairing {
+      if is_solution(before, after, right, required) {
+        order.is_in_order(before, after, walked.pairing, rule)
+      }
+    } by {
+      order.same_pairs_same_order(before, after, right, walked.pairing, rule)
+    }
+
     misplaced = order.misplaced(before, after, walked, rule)
     if not misplaced.is_empty() { return :misordered(rule, walked.pairing, misplaced) }
   }

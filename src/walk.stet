@@ -6,6 +6,7 @@
 import ./heap { Heap, Id, Slot, Target }
 import ./liveness { is_live }
 import ./pairing { Pairing }
+import ./traversal { enqueue, enqueue_all, queue_after }
 
 part proofs/walk
 
@@ -17,6 +18,12 @@ pub type Walk {
   pub readonly differences: List<Difference> = [],
   pub readonly met: List<Id> = [],  // The paired objects from before, in the order they were met.
   visited: Size = 0,                // How many of them have been compared with their partners.
+}
+  claim lists_the_paired(@met, @pairing) and @visited <= @met.size
+
+pub spec fn lists_the_paired(ids: [Id], pairing: Pairing) -> Bool {
+  opaque
+  traversal.are_distinct(ids) and every id: Id { ids.has(id) == is_paired(pairing, id) }
 }
 
 // Whether two references are both null, or lead to partners.
@@ -108,6 +115,7 @@ pub fn Walk.new(before: Heap, after: Heap) -> Walk {
   claim if result.differences.is_empty() { is_faithful(before, after, result.pairing) }
   claim pairs_only_live(before, result.pairing)
   claim is_on_course(before, after, result)
+  claim if result.differences.is_empty() { result.met == traversal.breadth_first(before) }
 
   var walk = Walk { pairing: Pairing(before.objects.size, after.objects.size) }
   spec start = walk
@@ -115,6 +123,7 @@ pub fn Walk.new(before: Heap, after: Heap) -> Walk {
   for index, was in before.roots {
     invariant continues(start, walk) and walk.visited == 0
     invariant are_live(before, walk.met)
+    invariant if walk.differences.is_empty() { walk.met == enqueue_all([], before.roots[..index]) }
     invariant is_on_course(before, after, walk)
     invariant if walk.differences.is_empty() {
       every i in 0..index { agree(walk.pairing, before.roots[i], after.roots[i]) }
@@ -126,6 +135,11 @@ pub fn Walk.new(before: Heap, after: Heap) -> Walk {
   }
 
   walk.finish(before, after)
+  proof if walk.differences.is_empty() {
+    pigeonhole_in_range(walk.met, id => id, 0, before.objects.size)
+    traversal.stays_caught_up(before, walk.met.size, before.objects.size)
+  }
+
   walk
 }
 
@@ -140,6 +154,7 @@ fn Walk.follow(edit self, before: Heap, after: Heap, was: Target, now: Target) -
   claim continues(old self, self) and @visited == old @visited
   claim if result { agree(@pairing, was, now) }
   claim @met == old @met or (was is :object(id) and @met == old @met + [id])
+  claim if result { @met == enqueue(old @met, was) }
   claim every right: Pairing {
     if is_faithful(before, after, right)
         and is_part_of(old @pairing, right)
@@ -169,7 +184,11 @@ fn Walk.meet(edit self, original: Id, survivor: Id) -> Bool {
 }
 
 fn Walk.finish(edit self, before: Heap, after: Heap) {
-  claim continues(old self, self)
+  claim continues(old self, self) and @visited == @met.size
+  claim if @differences.is_empty() and old @met == queue_after(before, old @visited) {
+    @met == queue_after(before, @visited)
+  }
+
   claim if is_on_course(before, after, old self) { is_on_course(before, after, self) }
   claim if are_live(before, old @met) { are_live(before, @met) }
   claim if @differences.is_empty() {
@@ -177,6 +196,10 @@ fn Walk.finish(edit self, before: Heap, after: Heap) {
   }
 
   while @visited < @met.size {
+    invariant if @differences.is_empty() and old @met == queue_after(before, old @visited) {
+      @met == queue_after(before, @visited)
+    }
+
     invariant if is_on_course(before, after, old self) { is_on_course(before, after, self) }
     invariant if are_live(before, old @met) { are_live(before, @met) }
     invariant if @differences.is_empty() {
@@ -193,6 +216,10 @@ fn Walk.finish(edit self, before: Heap, after: Heap) {
 fn Walk.visit(edit self, before: Heap, after: Heap, original: Id) {
   claim continues(old self, self) and @visited == old @visited
   claim if @differences.is_empty() { is_intact(before, after, @pairing, original) }
+  claim if @differences.is_empty() {
+    @met == enqueue_all(old @met, traversal.fields(before, original))
+  }
+
   claim if is_on_course(before, after, old self) { is_on_course(before, after, self) }
   claim if is_live(before, original) and are_live(before, old @met) { are_live(before, @met) }
 
@@ -207,6 +234,7 @@ fn Walk.visit(edit self, before: Heap, after: Heap, original: Id) {
   if old_fields.size != new_fields.size { return }
   proof if is_live(before, original) { liveness.fields_are_live(before, original) }
   for index, was in old_fields {
+    invariant if @differences.is_empty() { @met == enqueue_all(old @met, old_fields[..index]) }
     invariant if is_on_course(before, after, old self) { is_on_course(before, after, self) }
     invariant if is_live(before, original) and are_live(before, old @met) { are_live(before, @met) }
     invariant if @differences.is_empty() {
