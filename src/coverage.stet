@@ -22,6 +22,7 @@ pub spec fn owner_count(blocks: [Block], byte: Int) -> Int {
 pub fn audit(blocks: [Block], heap_size: u32) -> List<Flaw> {
   require every block in blocks { block.range.size > 0 and block.range.end() <= heap_size }
   require every i in 1..blocks.size { blocks[i - 1].range.start <= blocks[i].range.start }
+  claim never panics
   claim result.is_empty() == every byte in 0..Int(heap_size) { owner_count(blocks, byte) == 1 }
 
   var flaws = List<Flaw>()

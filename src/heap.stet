@@ -5,7 +5,7 @@
 import ./coverage { Block, Flaw }
 import ./fingerprint
 import ./header { Header }
-import ./image { Image, Offset, Range, null, word_size }
+import ./image { Image, Offset, Range, is_well_formed, null, word_size }
 import ./layout
 import ./start_index { StartIndex }
 
@@ -39,6 +39,7 @@ pub type Heap {
   fields: List<Target>,
   starts: StartIndex,
 }
+  claim is_well_formed(@image)
   // The objects are in the image, in address order.
   claim every object in @objects { is_header_at(@image, object.offset, object.header) }
   claim are_apart(@objects) and @objects.size <= @image.bytes.size
@@ -153,7 +154,10 @@ spec fn are_blocks_of(image: Image, objects: [Object], blocks: [Block]) -> Bool 
 }
 
 pub fn Heap.new(take image: Image) -> Heap {
+  proved require is_well_formed(image)
   claim result.image == old image
+  claim never panics
+  claim terminates
 
   (blocks, objects) = scan(image)
   proof finds_every_tiling(image, objects)
@@ -205,9 +209,8 @@ fn declared_blocks(image: Image) -> List<Block> {
     coverage.owner_count(result, byte) == layout.declared_over(image, byte)
   }
 
-  claim every j in 0..result.size {
-    every i in 0..j { result[i].range.start <= result[j].range.start }
-  }
+  claim if is_well_formed(image) { are_ready_to_audit(result, image.bytes.size) }
+  claim result.size <= image.free.size + image.padding.size
 
   var blocks = image.free.map(range => Block { range, owner: :free })
     + image.padding.map(range => Block { range, owner: :padding })
@@ -217,6 +220,10 @@ fn declared_blocks(image: Image) -> List<Block> {
 }
 
 fn scan(image: Image) -> (List<Block>, List<Object>) {
+  proved require is_well_formed(image)
+  claim never panics
+  claim terminates
+  claim are_ready_to_audit(result.0, image.bytes.size)
   claim every object in result.1 { is_header_at(image, object.offset, object.header) }
   claim every object in result.1 { has_fingerprint(image, object) }
   claim are_apart(result.1) and result.1.size <= image.bytes.size
@@ -229,6 +236,10 @@ fn scan(image: Image) -> (List<Block>, List<Object>) {
   var blocks = List<Block>(), objects = List<Object>()
   var at = 0, next_declared = 0, field_total: u32 = 0
   while at < image.bytes.size or next_declared < declared.size {
+    decreases (declared.size - next_declared) + (image.bytes.size - at)
+    invariant 0 <= at <= image.bytes.size
+      and field_total <= at
+      and blocks.size == objects.size + next_declared
     invariant 0 <= next_declared <= declared.size and are_apart(objects)
     invariant every object in objects {
       is_header_at(image, object.offset, object.header)
@@ -250,6 +261,16 @@ fn scan(image: Image) -> (List<Block>, List<Object>) {
 
     invariant skips_no_object(image, offsets_of(objects), at)
     invariant objects.size <= min(at, image.bytes.size)
+    invariant are_ready_to_audit(blocks, image.bytes.size)
+    invariant every block in blocks {
+      block.range.start <= at
+        and if declared.get(next_declared) is some(next) {
+          block.range.start <= next.range.start
+        } else {
+          true
+        }
+    }
+
     invariant field_total == fields_before(objects, objects.size)
 
     if declared.get(next_declared) is some(block) and block.range.start <= at {

@@ -56,7 +56,8 @@ pub fn hex(address: u64) -> Text { "0x{address.hex(1)}" }
 pub fn Range.end(self) -> Int { Int(@start) + Int(@size) }
 
 pub spec fn is_well_formed(image: Image) -> Bool {
-  image.bytes.size < 1 << 32
+  max(image.bytes.size, image.roots.size) < 1 << 32
+    and max(image.free.size, image.padding.size) < 1 << 32
     and image.base != 0
     and image.base % 8 == 0
     and image.base + image.bytes.size < 1 << 64
@@ -94,6 +95,7 @@ spec fn holds_ranges(table: [u8], ranges: [Range]) -> Bool {
 
 // Takes the file, so that its buffer can become the heap without a second copy in memory.
 pub fn decode(take file: List<u8>) -> Image fails Malformed {
+  claim terminates
   claim if succeeds { holds(old file, result) and is_well_formed(result) }
   claim every image: Image {
     if holds(old file, image) and is_well_formed(image) { succeeds and result == image }

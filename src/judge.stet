@@ -13,6 +13,9 @@ pub table Unfit | message: Str {
 }
 
 pub fn check_exercise(before: Heap) fails Unfit {
+  claim never panics
+  claim terminates
+
   // It accepts every sound exercise, and nothing else.
   spec found = heap.offsets_of(before.objects)
   claim succeeds == layout.is_exercise(before.image, found)
@@ -82,6 +85,10 @@ pub fn decide(before: Heap, after: Heap, required: Order? = none) -> Verdict {
   claim every pairing: Pairing {
     if is_solution(before, after, pairing, required) { result is :correct(_) }
   }
+
+  // It always comes to a verdict.
+  claim never panics
+  claim terminates
 
   // A student who is told that only the order is wrong can believe it.
   claim if result is :misordered(rule, pairing, _) {

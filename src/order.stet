@@ -134,6 +134,7 @@ fn preorder(heap: Heap) -> List<Id> {
   proof liveness.roots_are_live(heap)
   prove waiting.reversed() == heap.roots
   while waiting.last() is some(target) {
+    decreases (heap.objects.size - sequence.size, waiting.size)
     invariant traversal.descend(heap, sequence, waiting.reversed()) == traversal.depth_first(heap)
     invariant every id: Id { sequence.has(id) == (id < is_seen.size and is_seen[id]) }
     invariant sequence.size == is_seen.count(seen => seen)

@@ -25,6 +25,7 @@ pub spec fn are_starts(offsets: [u32], heap_size: Int) -> Bool {
 
 pub fn StartIndex.new(offsets: [u32], heap_size: Offset) -> StartIndex {
   proved require are_starts(offsets, heap_size)
+  claim never panics
   claim result.offsets == offsets and result.heap_size == heap_size
 
   var pages = List.filled(heap_size / word_size / words_per_page + 1, Page {})

@@ -196,6 +196,7 @@ fn Walk.finish(edit self, before: Heap, after: Heap) {
   }
 
   while @visited < @met.size {
+    decreases @pairing.forward.size - @visited
     invariant if @differences.is_empty() and old @met == queue_after(before, old @visited) {
       @met == queue_after(before, @visited)
     }
@@ -208,6 +209,7 @@ fn Walk.finish(edit self, before: Heap, after: Heap) {
       }
     }
 
+    proof pigeonhole_in_range(@met, id => id, 0, @pairing.forward.size)
     @visit(before, after, @met[@visited])
     @visited += 1
   }

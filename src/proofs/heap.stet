@@ -111,3 +111,10 @@ proof fn same_start(image: Image, these: [u32], those: [u32], start: u32) {
     if at <= start < layout.end(image, at) { at == start }
   }
 }
+
+spec fn are_ready_to_audit(blocks: [Block], heap_size: Int) -> Bool {
+  (every block in blocks { block.range.size > 0 and block.range.end() <= heap_size })
+    and every j in 0..blocks.size {
+      every i in 0..j { blocks[i].range.start <= blocks[j].range.start }
+    }
+}
