@@ -60,6 +60,22 @@ fn read_exercise(file: cli.File) -> Heap {
 }
 
 fn check(before_file: cli.File, after_file: cli.File, options: CheckOptions) -> u8 {
+  // It judges the two files, the right way round, by the order that was asked for.
+  claim before judge.decide(was, now, required) {
+    required == options.order
+      and (any read_exercise(file) returned found {
+        identical(file, before_file) and identical(found, was)
+      })
+      and any read_heap(file) returned found {
+        identical(file, after_file) and identical(found, now)
+      }
+  }
+
+  // A marker's script can go by the exit code.
+  claim if succeeds {
+    result == if judge.decide returned :correct(_) { 0 } else { 1 }
+  }
+
   before = read_exercise(before_file)
 
   // The collector wrote this one, so if it's malformed, that's a verdict.
