@@ -1,0 +1,17 @@
+#!/bin/sh
+# Generates and judges the largest heaps. It takes minutes and 8 GB, so the gate doesn't run it.
+#
+#   PROGRAM=./heapjudge slow/largest.sh
+set -eu
+
+folder=$(mktemp -d)
+trap 'rm -r "$folder"' EXIT
+
+# Takes a shape, and a pattern for the verdict on a collector that does nothing.
+expect_verdict() {
+  "$PROGRAM" generate "$folder/heap" --shape "$1" --objects 30000000
+  timeout 300 "$PROGRAM" check "$folder/heap" "$folder/heap" | head -n 1 | grep -x -- "$2"
+}
+
+expect_verdict full 'PASS: 30,000,000 of 30,000,000 objects survived, .*'
+expect_verdict mixed 'FAIL: leftover garbage.*'
