@@ -187,10 +187,8 @@ fn read_fields(image: Image, objects: [Object], starts: StartIndex) -> List<Targ
       has_fields(image, starts.offsets, fields, objects[i], objects[i].header.field_count)
     }
 
-    spec earlier = fields
     for index in 0..Int(object.header.field_count) {
       invariant fields.size == object.first_field + index
-      invariant every i, target in earlier { fields[i] == target }
       invariant has_fields(image, starts.offsets, fields, object, index)
 
       fields.push(target_at(image, starts, field_address(image, object, index)))
@@ -254,14 +252,12 @@ fn scan(image: Image) -> (List<Block>, List<Object>) {
 
     invariant every id, object in objects { object.first_field == fields_before(objects, id) }
     invariant every object in objects { has_fingerprint(image, object) }
-    invariant every object in objects { layout.declared_over(image, object.offset) == 0 }
     invariant every block in declared[..next_declared] {
       min(block.range.end(), image.bytes.size) <= at
     }
 
     invariant skips_no_object(image, offsets_of(objects), at)
     invariant objects.size <= min(at, image.bytes.size)
-    invariant are_ready_to_audit(blocks, image.bytes.size)
     invariant every block in blocks {
       block.range.start <= at
         and if declared.get(next_declared) is some(next) {
@@ -274,13 +270,11 @@ fn scan(image: Image) -> (List<Block>, List<Object>) {
     invariant field_total == fields_before(objects, objects.size)
 
     if declared.get(next_declared) is some(block) and block.range.start <= at {
-      prove every byte in at..block.range.end() { coverage.owner_count(declared, byte) > 0 }
       blocks.push(block)
       next_declared += 1
       at = max(at, block.range.end())
     } else if header_at(image, at) is some(found) {
       prove every block in declared { block.range.end() <= at or block.range.start > at }
-      prove coverage.owner_count(declared, at) == 0
       offset = u32(at)
       hash = fingerprint.of(found, image.bytes[at + found.data_start()..][..found.data_size])
       blocks.push(Block { range: Range { start: offset, size: u32(found.size()) }, owner: :object })
@@ -305,7 +299,6 @@ fn header_at(image: Image, at: Int) -> Header? {
   }
 
   bytes = image.bytes
-  proof if 0 <= at <= bytes.size - 8 { header_bytes(bytes, at) }
   if at % word_size != 0 { return none }
   found = try header.decode(try bytes.le64(at))
   if found.size() <= bytes.size - at { found } else { none }

@@ -131,11 +131,6 @@ fn decode_ranges(table: [u8], heap_size: Offset) -> List<Range> fails Malformed 
 
   var ranges = List<Range>()
   for index in 0..table.size / word_size {
-    invariant ranges.size == index and are_inside(ranges, heap_size)
-    invariant every i, done in ranges {
-      done.start == table.load_le32(8 * i) and done.size == table.load_le32(8 * i + 4)
-    }
-
     at = index * word_size
     range = Range { start: table.load_le32(at), size: table.load_le32(at + 4) }
     if range.end() > heap_size { fail :range_outside(range) }

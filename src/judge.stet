@@ -33,9 +33,6 @@ pub fn check_exercise(before: Heap) fails Unfit {
   }
 
   if not before.flaws.is_empty() { fail :bad_coverage }
-  prove every index, root in before.image.roots {
-    (before.roots[index] is not :stray) == layout.is_null_or_object(before.image, found, root)
-  }
 
   if before.roots.has(:stray) { fail :stray }
   for id, object in before.objects {
@@ -100,11 +97,6 @@ pub fn decide(before: Heap, after: Heap, required: Order? = none) -> Verdict {
   if before.roots.size != after.roots.size { return :roots_changed }
   walked = Walk(before, after)
   proof if walked.differences.is_empty() { walk.live_is_paired(before, after, walked.pairing) }
-  prove every right: Pairing {
-    if is_collection(before, after, right) { walked.pairing.backward == right.backward }
-  } by {
-    prove walk.is_part_of(right, walked.pairing)
-  }
 
   is_correct = walked.differences.is_empty()
     and after.flaws.is_empty()

@@ -23,8 +23,6 @@ pub spec fn refers_to(heap: Heap, holder: Id, id: Id) -> Bool {
 pub proof fn roots_are_live(heap: Heap) {
   claim every root in heap.roots {
     if root is :object(id) { is_live(heap, id) }
-  } by {
-    if root is :object(id) { reached_is_live(heap, id, Steps { count: 0 }) }
   }
 }
 

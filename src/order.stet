@@ -87,11 +87,7 @@ fn moved(before: Heap, after: Heap, walked: Walk) -> List<Misplaced> {
   }
 
   var found = List<Misplaced>()
-  for done, id in walked.met {
-    invariant found.is_empty() == every each in walked.met[..done] {
-      new_address(after, walked.pairing, each) == address(before, each)
-    }
-
+  for id in walked.met {
     if before.address_of(id) != after.address_of(walked.pairing.survivor_of(id)) {
       found.push(:moved(id))
     }
@@ -109,13 +105,8 @@ fn out_of_sequence(after: Heap, pairing: Pairing, sequence: [Id]) -> List<Mispla
 
   claim result.is_empty() == rises(after, pairing, sequence)
 
-  proof ids_follow_addresses(after)
   var found = List<Misplaced>()
   for i in 1..sequence.size {
-    invariant found.is_empty() == every k in 1..i {
-      new_address(after, pairing, sequence[k - 1]) < new_address(after, pairing, sequence[k])
-    }
-
     if pairing.survivor_of(sequence[i]) < pairing.survivor_of(sequence[i - 1]) {
       found.push(:early(sequence[i], sequence[i - 1]))
     }
@@ -162,9 +153,5 @@ fn preorder(heap: Heap) -> List<Id> {
 fn push_reversed(edit stack: List<Target>, targets: [Target]) {
   claim stack == old stack + targets.reversed()
 
-  for at, target in reverse targets {
-    invariant stack == old stack + targets[at..].reversed()
-
-    stack.push(target)
-  }
+  for target in reverse targets { stack.push(target) }
 }

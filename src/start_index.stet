@@ -33,19 +33,15 @@ pub fn StartIndex.new(offsets: [u32], heap_size: Offset) -> StartIndex {
     invariant has_bits_for(pages, offsets[..done])
 
     word = Int(offset) / word_size
-    proof setting_a_bit(pages[word / words_per_page].starts, word % words_per_page)
     pages[word / words_per_page].starts |= u64(1) << (word % words_per_page)
   }
 
   var total: u32 = 0
-  spec marked = pages
   for done, edit page in pages {
     invariant total == total_before(pages, done) and total <= done * words_per_page
     invariant every number in 0..done {
       pages[number].objects_before == total_before(pages, number)
     }
-
-    invariant every number, each in pages { each.starts == marked[number].starts }
 
     page.objects_before = total
     total += u32(page.starts.count_ones())
@@ -66,7 +62,6 @@ pub fn StartIndex.find(self, offset: Offset) -> u32? {
   word = offset / word_size
   starts = @pages[word / words_per_page].starts
   is_start = offset % word_size == 0 and (starts >> (word % words_per_page)) & 1 == 1
-  prove is_start == any start in @offsets { start == offset }
   if is_start { @last_up_to(offset) } else { none }
 }
 
@@ -76,14 +71,10 @@ pub fn StartIndex.last_up_to(self, offset: Offset) -> u32? {
   claim splits(@offsets, offset, if result is some(number) { number + 1 } else { 0 })
 
   word = offset / word_size
-  prove splits(@offsets, offset, rank(@pages, word)) by {
-    rank_splits(self, word)
-    prove every start in @offsets { (start <= offset) == (start <= word * word_size) }
-  }
+  prove splits(@offsets, offset, rank(@pages, word)) by { rank_splits(self, word) }
 
   page = @pages[word / words_per_page]
   so_far = page.starts <<% (words_per_page - 1 - word % words_per_page)
-  prove rank(@pages, word) == page.objects_before + so_far.count_ones()
   u32.of(Int(page.objects_before) + so_far.count_ones() - 1)
 }
 

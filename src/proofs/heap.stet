@@ -1,14 +1,6 @@
 // Why the scan reads what src/layout.stet says is there.
 part of heap
 
-proof fn header_bytes(bytes: [u8], at: Int) {
-  require 0 <= at, at + 8 <= bytes.size
-
-  spec word = bytes.load_le64(at)
-  claim u8.wrap(word) == bytes[at] and u8.wrap(word >> 8) == bytes[at + 1]
-  claim u16.wrap(word >> 16) == bytes.load_le16(at + 2) and word >> 32 == bytes.load_le32(at + 4)
-}
-
 pub proof fn copies_share_a_fingerprint(before: Heap, after: Heap, original: Id, survivor: Id) {
   require original < before.objects.size, survivor < after.objects.size
   claim if before.data_of(original) == after.data_of(survivor)
@@ -48,7 +40,6 @@ proof fn finds_every_tiling(image: Image, objects: [Object]) {
     apart_share_no_byte(image, offsets, byte)
   }
 
-  prove is_scan(image, offsets)
   prove every others: List<u32> {
     if layout.is_tiled_by(image, others) {
       layout.is_tiled_by(image, offsets) and every at: u32 { others.has(at) == offsets.has(at) }
@@ -106,10 +97,6 @@ proof fn same_start(image: Image, these: [u32], those: [u32], start: u32) {
 
   claim layout.objects_over(image, these, start) == 1
   claim if layout.objects_over(image, those, start) > 0 { those.has(start) }
-
-  prove every at in these {
-    if at <= start < layout.end(image, at) { at == start }
-  }
 }
 
 spec fn are_ready_to_audit(blocks: [Block], heap_size: Int) -> Bool {

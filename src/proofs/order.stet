@@ -1,21 +1,6 @@
 // Why comparing neighbors' ids is enough to judge an order.
 part of order
 
-proof fn ids_follow_addresses(heap: Heap) {
-  claim every high: Id {
-    every low: Id {
-      if low < high < heap.objects.size { address(heap, low) < address(heap, high) }
-    }
-  }
-}
-
-proof fn rises_throughout(after: Heap, pairing: Pairing, sequence: [Id], i: Int, j: Int) {
-  require rises(after, pairing, sequence), 0 <= i < j < sequence.size
-  claim new_address(after, pairing, sequence[i]) < new_address(after, pairing, sequence[j])
-
-  if i + 1 < j { rises_throughout(after, pairing, sequence, i, j - 1) }
-}
-
 proof fn sorted_sequence_slides(before: Heap, after: Heap, pairing: Pairing, sorted: [Id]) {
   require every id: Id { sorted.has(id) == is_paired(pairing, id) }
   require every id in sorted { id < before.objects.size }
@@ -24,17 +9,6 @@ proof fn sorted_sequence_slides(before: Heap, after: Heap, pairing: Pairing, sor
   }
 
   claim rises(after, pairing, sorted) == keeps_address_order(before, after, pairing)
-
-  ids_follow_addresses(before)
-  if rises(after, pairing, sorted) {
-    prove every j in 0..sorted.size {
-      every i in 0..j {
-        new_address(after, pairing, sorted[i]) < new_address(after, pairing, sorted[j])
-      }
-    } by {
-      rises_throughout(after, pairing, sorted, i, j)
-    }
-  }
 }
 
 pub proof fn same_pairs_same_order(

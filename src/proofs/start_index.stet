@@ -43,13 +43,6 @@ spec fn rank(pages: [Page], word: Int) -> Int {
   page.objects_before + ones_up_to(page.starts, word % words_per_page)
 }
 
-proof fn setting_a_bit(bits: u64, position: Int) {
-  require 0 <= position < words_per_page
-  claim every other in 0..64 {
-    bit(bits | (u64(1) << position), other) == if other == position { 1 } else { bit(bits, other) }
-  }
-}
-
 proof fn counting_a_bit(bits: u64, position: Int) {
   require 0 <= position < words_per_page
   claim ones_up_to(bits, position)
