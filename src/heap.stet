@@ -1,7 +1,4 @@
 // Reads an image's heap as a graph of objects.
-//
-// The bytes that aren't declared free or padding are read as objects, one after another. So objects
-// never overlap each other, and however damaged a heap is, no byte is read as part of two.
 import ./coverage { Block, Flaw }
 import ./fingerprint
 import ./header { Header }
@@ -9,7 +6,7 @@ import ./image { Image, Offset, Range, is_well_formed, null, word_size }
 import ./layout
 import ./start_index { StartIndex }
 
-part proofs/heap
+part scan, proofs/heap
 
 // An object's position in its heap's list of objects, which is in address order.
 pub type Id = u32
@@ -105,54 +102,6 @@ spec fn are_roots_of(image: Image, objects: [Object], roots: [Target]) -> Bool {
     and every i, root in roots { leads_to(image, offsets_of(objects), image.roots[i], root) }
 }
 
-spec fn are_fields_of(image: Image, objects: [Object], fields: [Target]) -> Bool {
-  opaque
-  every object in objects {
-    has_fields(image, offsets_of(objects), fields, object, object.header.field_count)
-  }
-}
-
-// Whether the object's first `count` references are in their place among all the fields.
-spec fn has_fields(
-  image: Image,
-  offsets: [u32],
-  fields: [Target],
-  object: Object,
-  count: Int,
-) -> Bool {
-  object.first_field + count <= fields.size and every i in 0..count {
-    leads_to(
-      image,
-      offsets,
-      layout.reference(image, object.offset, i),
-      fields[object.first_field + i],
-    )
-  }
-}
-
-// Where the references of the object with this number start.
-spec fn fields_before(objects: [Object], number: Int) -> Int {
-  if objects.get(number - 1) is some(last) { last.first_field + last.header.field_count } else { 0 }
-}
-
-pub spec fn has_fingerprint(image: Image, object: Object) -> Bool {
-  opaque
-  object.fingerprint == fingerprint.value(
-    object.header.field_count,
-    object.header.data_size,
-    layout.contents(image, object.offset),
-  )
-}
-
-// Whether the blocks give each byte as many owners as the objects and the declared ranges do.
-spec fn are_blocks_of(image: Image, objects: [Object], blocks: [Block]) -> Bool {
-  opaque
-  every byte: Int {
-    coverage.owner_count(blocks, byte)
-      == layout.objects_over(image, offsets_of(objects), byte) + layout.declared_over(image, byte)
-  }
-}
-
 pub fn Heap.new(take image: Image) -> Heap {
   proved require is_well_formed(image)
   claim result.image == old image
@@ -200,108 +149,6 @@ fn read_fields(image: Image, objects: [Object], starts: StartIndex) -> List<Targ
 
 fn field_address(image: Image, object: Object, index: Int) -> u64 {
   image.bytes.load_le64(Int(object.offset) + word_size * (1 + index))
-}
-
-fn declared_blocks(image: Image) -> List<Block> {
-  claim every byte: Int {
-    coverage.owner_count(result, byte) == layout.declared_over(image, byte)
-  }
-
-  claim if is_well_formed(image) { are_ready_to_audit(result, image.bytes.size) }
-  claim result.size <= image.free.size + image.padding.size
-
-  var blocks = image.free.map(range => Block { range, owner: :free })
-    + image.padding.map(range => Block { range, owner: :padding })
-  blocks.retain(block => block.range.size > 0)
-  blocks.sort_by_int(block => block.range.start)
-  blocks
-}
-
-fn scan(image: Image) -> (List<Block>, List<Object>) {
-  proved require is_well_formed(image)
-  claim never panics
-  claim terminates
-  claim are_ready_to_audit(result.0, image.bytes.size)
-  claim every object in result.1 { is_header_at(image, object.offset, object.header) }
-  claim every object in result.1 { has_fingerprint(image, object) }
-  claim are_apart(result.1) and result.1.size <= image.bytes.size
-  claim every object in result.1 { layout.declared_over(image, object.offset) == 0 }
-  claim skips_no_object(image, offsets_of(result.1), image.bytes.size)
-  claim every id, object in result.1 { object.first_field == fields_before(result.1, id) }
-  claim are_blocks_of(image, result.1, result.0)
-
-  declared = declared_blocks(image)
-  var blocks = List<Block>(), objects = List<Object>()
-  var at = 0, next_declared = 0, field_total: u32 = 0
-  while at < image.bytes.size or next_declared < declared.size {
-    decreases (declared.size - next_declared) + (image.bytes.size - at)
-    invariant 0 <= at <= image.bytes.size
-      and field_total <= at
-      and blocks.size == objects.size + next_declared
-    invariant 0 <= next_declared <= declared.size and are_apart(objects)
-    invariant every object in objects {
-      is_header_at(image, object.offset, object.header)
-        and object.offset + object.header.size() <= at
-    }
-
-    invariant every byte: Int {
-      coverage.owner_count(blocks, byte)
-        == layout.objects_over(image, offsets_of(objects), byte)
-          + coverage.owner_count(declared[..next_declared], byte)
-    }
-
-    invariant every id, object in objects { object.first_field == fields_before(objects, id) }
-    invariant every object in objects { has_fingerprint(image, object) }
-    invariant every block in declared[..next_declared] {
-      min(block.range.end(), image.bytes.size) <= at
-    }
-
-    invariant skips_no_object(image, offsets_of(objects), at)
-    invariant objects.size <= min(at, image.bytes.size)
-    invariant every block in blocks {
-      block.range.start <= at
-        and if declared.get(next_declared) is some(next) {
-          block.range.start <= next.range.start
-        } else {
-          true
-        }
-    }
-
-    invariant field_total == fields_before(objects, objects.size)
-
-    if declared.get(next_declared) is some(block) and block.range.start <= at {
-      blocks.push(block)
-      next_declared += 1
-      at = max(at, block.range.end())
-    } else if header_at(image, at) is some(found) {
-      prove every block in declared { block.range.end() <= at or block.range.start > at }
-      offset = u32(at)
-      hash = fingerprint.of(found, image.bytes[at + found.data_start()..][..found.data_size])
-      blocks.push(Block { range: Range { start: offset, size: u32(found.size()) }, owner: :object })
-      objects.push(Object { offset, header: found, first_field: field_total, fingerprint: hash })
-      field_total += found.field_count
-      at += found.size()
-    } else {
-      // Nothing owns this byte. The audit reports it, and the next word may start an object again.
-      at = min((at + 1).round_up(word_size), image.bytes.size)
-    }
-  }
-
-  (blocks, objects)
-}
-
-// Returns none unless there's an aligned header here, whose object ends inside the heap.
-fn header_at(image: Image, at: Int) -> Header? {
-  claim if result is some(found) {
-    is_header_at(image, at, found)
-  } else {
-    not layout.is_object(image, at)
-  }
-
-  bytes = image.bytes
-  if at % word_size != 0 { return none }
-  found = try header.decode(try bytes.le64(at))
-  if found.size() <= bytes.size - at { found } else { none }
 }
 
 // Returns none if the address is outside the heap.

@@ -33,7 +33,6 @@ pub fn check_exercise(before: Heap) fails Unfit {
   }
 
   if not before.flaws.is_empty() { fail :bad_coverage }
-
   if before.roots.has(:stray) { fail :stray }
   for id, object in before.objects {
     invariant every i in 0..id { layout.is_sound(before.image, found, found[i]) }

@@ -1,9 +1,9 @@
 // The orders in which an exercise can require the survivors to be laid out.
 import cli
 import ./heap { Heap, Id, Target }
+import ./liveness { is_live }
 import ./pairing { Pairing }
 import ./traversal { are_distinct }
-import ./liveness { is_live }
 import ./walk { Walk, is_paired }
 
 part proofs/order

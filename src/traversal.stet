@@ -33,7 +33,8 @@ pub proof fn stays_caught_up(heap: Heap, count: Int, later: Int) {
 
 pub spec fn depth_first(heap: Heap) -> [Id] { descend(heap, [], heap.roots) }
 
-// A new object's fields go ahead of all that was waiting.
+// A new object's fields go ahead of all that was waiting. The test of seen.size only shows that the
+// recursion ends, since it holds for as long as any object is unseen.
 pub spec fn descend(heap: Heap, seen: [Id], waiting: [Target]) -> [Id] {
   decreases (max(heap.objects.size - seen.size, 0), waiting.size)
 

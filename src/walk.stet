@@ -65,30 +65,8 @@ pub spec fn pairs_only_live(before: Heap, pairing: Pairing) -> Bool {
   }
 }
 
-spec fn are_live(heap: Heap, ids: [Id]) -> Bool {
-  every id in ids { is_live(heap, id) }
-}
-
 pub spec fn is_paired(pairing: Pairing, original: Id) -> Bool {
   original < pairing.forward.size and pairing.forward[original] is not none
-}
-
-// Whether a later walk has all the pairs of an earlier one, and has met each of its new ones.
-spec fn continues(earlier: Walk, later: Walk) -> Bool {
-  later.pairing.forward.size == earlier.pairing.forward.size
-    and later.pairing.backward.size == earlier.pairing.backward.size
-    and later.met.size >= earlier.met.size
-    and later.differences.size >= earlier.differences.size
-    and (every i in 0..earlier.met.size { later.met[i] == earlier.met[i] })
-    and every original: Id {
-      if is_paired(earlier.pairing, original) {
-        later.pairing.forward[original] == earlier.pairing.forward[original]
-      } else if is_paired(later.pairing, original) {
-        later.met.has(original)
-      } else {
-        true
-      }
-    }
 }
 
 // Whether the walk has made no wrong turn. If any pairing is faithful, the walk has found no

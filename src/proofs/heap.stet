@@ -105,3 +105,51 @@ spec fn are_ready_to_audit(blocks: [Block], heap_size: Int) -> Bool {
       every i in 0..j { blocks[i].range.start <= blocks[j].range.start }
     }
 }
+
+spec fn are_fields_of(image: Image, objects: [Object], fields: [Target]) -> Bool {
+  opaque
+  every object in objects {
+    has_fields(image, offsets_of(objects), fields, object, object.header.field_count)
+  }
+}
+
+// Whether the object's first `count` references are in their place among all the fields.
+spec fn has_fields(
+  image: Image,
+  offsets: [u32],
+  fields: [Target],
+  object: Object,
+  count: Int,
+) -> Bool {
+  object.first_field + count <= fields.size and every i in 0..count {
+    leads_to(
+      image,
+      offsets,
+      layout.reference(image, object.offset, i),
+      fields[object.first_field + i],
+    )
+  }
+}
+
+// Where the references of the object with this number start.
+spec fn fields_before(objects: [Object], number: Int) -> Int {
+  if objects.get(number - 1) is some(last) { last.first_field + last.header.field_count } else { 0 }
+}
+
+spec fn has_fingerprint(image: Image, object: Object) -> Bool {
+  opaque
+  object.fingerprint == fingerprint.value(
+    object.header.field_count,
+    object.header.data_size,
+    layout.contents(image, object.offset),
+  )
+}
+
+// Whether the blocks give each byte as many owners as the objects and the declared ranges do.
+spec fn are_blocks_of(image: Image, objects: [Object], blocks: [Block]) -> Bool {
+  opaque
+  every byte: Int {
+    coverage.owner_count(blocks, byte)
+      == layout.objects_over(image, offsets_of(objects), byte) + layout.declared_over(image, byte)
+  }
+}
