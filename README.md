@@ -73,15 +73,26 @@ The returned heap may have any base and size, and has to have the same roots in 
 
 ## What's proved, and what's tested
 
-These are proved of the objects and ranges that were read from the two images:
-- No object ever has two partners.
-- If a collection passes, every object in the returned heap has a partner. Each pair has the same data, the survivor is unmarked, and its references and the roots are null where they were null, and otherwise lead to the partners of their old targets.
-- If a collection passes, each byte of the returned heap is in exactly one object, free range or padding range. No heap with that property is said to have a gap or an overlap.
+**Proved of the verdict.** A collection passes if, and only if, its objects can be paired one to one with the live objects from before, so that all of these hold:
+- Each pair has the same data, and the survivor is unmarked.
+- The roots and the survivors' references are null where they were null, and otherwise lead to the partners of their old targets.
+- Each byte of the returned heap is in exactly one survivor, free range or padding range. So no garbage is left, outside what's declared free or padding.
+- With `--order`, the survivors' addresses are in that order.
 
-It's also proved that no file can crash the code that splits it into roots, ranges and heap bytes.
+A collection that fails for its order meets the other three. If `check` comes to a verdict, it's on the two files and the order that it was given, and its code is 0 for a pass and 1 otherwise.
 
-The rest is only tested:
-- Finding the objects in the heap's bytes, that every correct collection passes, and that garbage is never paired. Verdicts are compared with a slow, plain judge's, on correct and randomly damaged collections.
-- The orders, the generator, that paths are shortest, and that every failure has a finding. Past the file's reader, indexes and sums that aren't proved safe are checked at run time.
-- The diagnoses. They're informed guesses, made after the verdict. Among objects with equal contents, one mistake can be named as another.
-- The time, on large heaps and on images built to cause repeated work, though not on ones built to collide in a hash table. A heap of 3 million objects (140 MB) took 1.2 s to pass and up to 4 s to diagnose. One of 30 million took 14 s and up to 38 s, in 5 to 8 GB.
+**Proved of reading an image.**
+- Every file in the format above is read exactly, and any other is refused.
+- The objects, data, roots and references that are judged are the ones in the file's bytes. If any choice of objects gives each byte one owner, those are the objects that are found.
+- An image is accepted as an exercise if, and only if, each byte has one owner, nothing is marked, and each root and reference is null or an object's address.
+
+Decoding a file, finding its objects, checking the exercise and reaching the verdict are also proved to end, and not to crash, unless memory runs out. The proofs go by the definitions in src/layout.stet, src/liveness.stet and src/traversal.stet, and by `image.holds` and `judge.is_solution`. They stop at the verdict, and say nothing about what's printed.
+
+**Only tested.** Here, indexes and sums that aren't proved safe are checked at run time.
+- That those definitions say what's meant. Verdicts are compared with a slow, plain judge's, on correct and damaged collections of generated heaps and of small random graphs.
+- The command line, the generator, writing an image, `show`, and the words and numbers in a report.
+- That every failure has a finding, that paths are shortest, and that a diagnosis doesn't crash.
+- The diagnoses. They're informed guesses, made after the verdict. Among objects with equal contents, one mistake can be named as another. The same goes for different objects with one fingerprint, a 64-bit SipHash, though it takes billions of tries to find such a pair.
+- The time, on large heaps, and on images built to cause repeated work or to share a fingerprint. A heap of 3 million objects (140 MB) took 1.1 s to pass and up to 4 s to diagnose. One of 30 million took 13 s and up to 38 s, in 5 to 8 GB.
+
+`stet test --scripts` needs Python 3. Without a C compiler, it skips only the run of test/cheney.c. slow/largest.sh tries 30 million objects, and is run by hand.
