@@ -82,7 +82,7 @@ The returned heap may have any base and size, and has to have the same roots in 
 A collection that fails for its order meets the other three. If `check` comes to a verdict, it's on the two files and the order that it was given, and its code is 0 for a pass and 1 otherwise.
 
 **Proved of reading an image.**
-- Every file in the format above is read exactly, and any other is refused.
+- A file in the format above is read exactly, if its ranges end inside its heap and its heap ends below address 2^64. Any other is refused.
 - The objects, data, roots and references that are judged are the ones in the file's bytes. If any choice of objects gives each byte one owner, those are the objects that are found.
 - An image is accepted as an exercise if, and only if, each byte has one owner, nothing is marked, and each root and reference is null or an object's address.
 
