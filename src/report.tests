@@ -171,6 +171,31 @@ test "the other ways to lose an object" {
   ]
 }
 
+// The collector swept in place, so all that it changed is the ranges.
+fn swept(before: Image, free: [(u32, u32)]) -> List<Text> {
+  ranges = free.map(((start, size)) => Range { start, size })
+  essentials(report_on(before, Image { ..before, free: ranges }))
+}
+
+test "a free range that ends too late doesn't lose the object after it" {
+  expect swept(sketch(0x1000, "a | dead a>b dead2 b"), [(0, 24), (40, 17)]) == [
+    "FAIL: live bytes given away",
+    "8 bytes at 0x1010, in both the free range at 0x1000 and the object roots[0] at 0x1010",
+    "1 byte at 0x1038, in both the free range at 0x1028 and the object roots[0].0 at 0x1038",
+  ]
+}
+
+test "a free range that starts too late gives no live bytes away" {
+  expect swept(sketch(0x1000, "a | dead a"), [(8, 8)])
+    == ["FAIL: bytes with no owner", "8 bytes at 0x1000"]
+}
+
+test "leaked data that looks like a header doesn't hide the object after it" {
+  var before = sketch(0x1000, "a | dead=12345678 a")
+  before.bytes.store_le64(8, 0x0000_0010_0000_00B1)
+  expect swept(before, [(0, 8)]) == ["FAIL: bytes with no owner", "8 bytes at 0x1008"]
+}
+
 test "a reference that's simply wrong" {
   expect copied("a - | a>b b", "a b | a>b+8 b") == [
     "FAIL: wrong reference",
