@@ -1,0 +1,94 @@
+// Each test makes one kind of mistake in a correct collection, and says what has to be found.
+import ./collector { Layout }
+import ./exercise { Exercise }
+import ./generate { Shape }
+import ./image { Image, Range }
+import ./plain
+
+type FewObjects = Int where 0 <= it <= 40
+
+fn findings(before: Image, after: Image) -> List<Finding> {
+  was = Heap(before)
+  now = Heap(after)
+  of_walk(was, now, Walk(was, now)).findings
+}
+
+// A real collector doesn't clear its free space, so what was there before still is.
+fn collect_untidily(before: Image, layout: Layout, seed: u64) -> Image {
+  var after = collector.collect(before, layout, seed)
+  for at in bytes_in(after.free + after.padding) {
+    if before.bytes.get(at) is some(byte) { after.bytes[at] = byte }
+  }
+
+  after
+}
+
+fn bytes_in(ranges: [Range]) -> Set<Int> {
+  Set.of(ranges.flat_map(range => List.filled_by(range.size, index => range.start + index)))
+}
+
+fn extent(image: Image, address: u64) -> Range {
+  Range { start: u32(address - image.base), size: u32(plain.object_size(image, address)) }
+}
+
+fn bytes_blamed(found: [Finding], fault: Fault) -> Set<Int> {
+  bytes_in(found.filter_map(each => {
+    if each.fault == fault and each.subject is :space(flaw) { flaw.range() } else { none }
+  }))
+}
+
+// How far one end of a range is from where it should be.
+table Slip       | bytes: Int {
+  right          | 0
+  byte_early     | -1
+  byte_late      | 1
+  word_early     | -8
+  word_late      | 8
+  two_words_late | 16
+}
+
+fn slipped(range: Range, at_start: Slip, at_end: Slip, heap_size: Int) -> Range {
+  start = (range.start + at_start.bytes).clamp(0, heap_size)
+  end = (range.end() + at_end.bytes).clamp(start, heap_size)
+  Range { start: u32(start), size: u32(end - start) }
+}
+
+test "if only the ranges are wrong, only the bytes that they get wrong are blamed" (
+  drawn: Exercise,
+  shape: Shape,
+  count: FewObjects,
+  slips: List<(Slip, Slip)>,
+) {
+  if slips.is_empty() { return }
+  for before in [drawn.image(), generate.heap(shape, count, drawn.seed)] {
+    for layout in Layout.all {
+      var after = collect_untidily(before, layout, drawn.seed)
+      for index, edit range in after.free {
+        (at_start, at_end) = slips[index % slips.size]
+        range = slipped(range, at_start, at_end, after.bytes.size)
+      }
+
+      expect_only_ranges_blamed(before, after)
+    }
+  }
+}
+
+fn expect_only_ranges_blamed(before: Image, after: Image) {
+  survivors = collector.breadth_first(after).map(address => extent(after, address))
+  declared = bytes_in(after.free + after.padding)
+
+  // Ranges that cover a whole object have freed it, which is another mistake.
+  if survivors.any(object => declared.has_all(bytes_in([object]))) { return }
+
+  live = bytes_in(survivors)
+  unowned =
+    bytes_in([Range { start: 0, size: u32(after.bytes.size) }]).difference(live.union(declared))
+  found = findings(before, after)
+  expect bytes_blamed(found, :live_overlap) == live.intersection(declared)
+  expect unowned.has_all(bytes_blamed(found, :leak))
+
+  // Leaked bytes may spell a whole object, and then they're taken for one.
+  leaks = found.filter(each => each.fault is not :live_overlap | :double_free)
+  expect leaks.all(each => each.fault is :leak | :garbage | :dead_cycle | :pinned | :spare_copy)
+  expect leaks.is_empty() == unowned.is_empty()
+}
