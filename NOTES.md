@@ -21,4 +21,6 @@
 - The order is only judged once the collection is otherwise correct.
 - A reference that still holds its old address is stale if its object survived, and a lost object if it didn't.
 - A lost object is reported once, at the nearest broken reference. Other broken references are each reported.
+- A live object that ranges cover completely has been freed. If they cover only part of it, even its header, they give live bytes away.
+- Leaked bytes that spell a whole object are reported as garbage or a spare copy. Any others have no owner.
 - Objects that only a broken reference leads to or has cut off aren't reported as garbage.

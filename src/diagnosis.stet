@@ -9,22 +9,34 @@ import ./pairing { Pairing }
 import ./paths { Paths }
 import ./recovery
 import ./references
+import ./survey
 import ./walk { Walk }
 
 pub data Diagnosis {
+  after: Heap,  // The returned heap, with the objects that the findings refer to.
   findings: List<Finding>,
   pairing: Pairing,
   paths: Paths,  // In the heap from before.
   garbage_paths: Paths? = none,
 }
 
-pub fn of_order(before: Heap, take pairing: Pairing, misplaced: [Misplaced]) -> Diagnosis {
+pub fn of_order(
+  before: Heap,
+  take after: Heap,
+  take pairing: Pairing,
+  misplaced: [Misplaced],
+) -> Diagnosis {
   findings = misplaced.map(each => Finding { fault: :misordered, subject: :position(each) })
-  Diagnosis { findings, pairing, paths: Paths.from_roots(before) }
+  Diagnosis { after, findings, pairing, paths: Paths.from_roots(before) }
 }
 
-pub fn of_walk(before: Heap, after: Heap, take walked: Walk) -> Diagnosis {
+pub fn of_walk(before: Heap, take after: Heap, take walked: Walk) -> Diagnosis {
   paths = Paths.from_roots(before)
+  if survey.objects(before, after, paths.reached, walked) is some(offsets) {
+    after = after.with_objects(offsets)
+    walked = Walk(before, after)
+  }
+
   recovery.resume(before, after, paths.reached, edit walked)
   var findings =
     after.flaws.map(flaw => Finding { fault: space_fault(flaw), subject: :space(flaw) })
@@ -48,13 +60,17 @@ pub fn of_walk(before: Heap, after: Heap, take walked: Walk) -> Diagnosis {
     garbage_paths = found.paths
   }
 
-  Diagnosis { findings, pairing: walked.pairing, paths, garbage_paths }
+  Diagnosis { after, findings, pairing: walked.pairing, paths, garbage_paths }
 }
 
 fn space_fault(flaw: Flaw) -> Fault {
   match flaw {
     :gap(_) => :leak
-    :overlap(_, first, _) => if first.owner is :object { :live_overlap } else { :double_free }
+    :overlap(_, first, second) => if first.owner is :object or second.owner is :object {
+      :live_overlap
+    } else {
+      :double_free
+    }
   }
 }
 

@@ -18,6 +18,8 @@ pub data Object {
   fingerprint: u64,
 }
 
+pub fn Object.range(self) -> Range { Range { start: @offset, size: u32(@header.size()) } }
+
 // What a reference leads to. A stray one is neither null nor the address of an object.
 pub type Target = null | object(Id) | stray
 
@@ -42,8 +44,6 @@ pub type Heap {
   claim are_apart(@objects) and @objects.size <= @image.bytes.size
   // There's a flaw just if some byte isn't in exactly one object, free range or padding range.
   claim @flaws.is_empty() == layout.is_tiled_by(@image, offsets_of(@objects))
-  // If the bytes can be divided up without a flaw at all, these are the objects that do it.
-  claim is_only_tiling(@image, offsets_of(@objects))
   // The roots and the fields lead where the image's addresses do.
   claim are_roots_of(@image, @objects, @roots) and are_fields_of(@image, @objects, @fields)
   claim every object in @objects {
@@ -78,6 +78,8 @@ pub spec fn are_apart(objects: [Object]) -> Bool {
   }
 }
 
+pub spec fn is_scanned(heap: Heap) -> Bool { is_only_tiling(heap.image, offsets_of(heap.objects)) }
+
 pub spec fn is_only_tiling(image: Image, offsets: [u32]) -> Bool {
   opaque
   every others: List<u32> {
@@ -108,9 +110,43 @@ pub fn Heap.new(take image: Image) -> Heap {
   claim never panics
   claim terminates
 
-  (blocks, objects) = scan(image)
-  proof finds_every_tiling(image, objects)
-  starts = StartIndex(objects.map(object => object.offset), image.bytes.size)
+  // If the bytes can be divided up without a flaw at all, these are the objects that do it.
+  claim is_scanned(result)
+
+  declared = declared_blocks(image)
+  offsets = scan(image, declared)
+  proof finds_every_tiling(image, offsets)
+  assemble(image, offsets, declared)
+}
+
+// Returns the same image with other objects in it. It panics unless the offsets are those of
+// objects that don't overlap, in address order.
+pub fn Heap.with_objects(take self, offsets: [u32]) -> Heap {
+  image = take @image
+  var end = 0
+  for done, offset in offsets {
+    invariant are_objects_in(image, offsets[..done])
+    invariant every earlier in offsets[..done] { layout.end(image, earlier) <= end }
+
+    found = header_at(image, offset) else panic("each offset is an object's")
+    if offset < end { panic("the objects are in order, and apart") }
+    end = Int(offset) + found.size()
+  }
+
+  declared = declared_blocks(image)
+  assemble(image, offsets, declared)
+}
+
+fn assemble(take image: Image, offsets: [u32], declared: [Block]) -> Heap {
+  proved require is_well_formed(image)
+  proved require are_objects_in(image, offsets) and are_declared_in(image, declared)
+  claim result.image == old image and offsets_of(result.objects) == offsets
+  claim never panics
+  claim terminates
+
+  objects = read_objects(image, offsets)
+  blocks = merge_blocks(image, objects, declared)
+  starts = StartIndex(offsets, image.bytes.size)
   Heap {
     flaws: coverage.audit(blocks, u32(image.bytes.size)),
     roots: image.roots.map(address => target_at(image, starts, address)),
@@ -152,7 +188,7 @@ fn field_address(image: Image, object: Object, index: Int) -> u64 {
 }
 
 // Returns none if the address is outside the heap.
-fn offset_of(image: Image, address: u64) -> Offset? {
+pub fn offset_of(image: Image, address: u64) -> Offset? {
   is_inside = address >= image.base and address - image.base < u64(image.bytes.size)
   if is_inside { Int(address - image.base) } else { none }
 }

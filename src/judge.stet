@@ -13,6 +13,7 @@ pub table Unfit | message: Str {
 }
 
 pub fn check_exercise(before: Heap) fails Unfit {
+  proved require heap.is_scanned(before)
   claim never panics
   claim terminates
 
@@ -74,6 +75,9 @@ pub spec fn is_solution(before: Heap, after: Heap, pairing: Pairing, required: O
 }
 
 pub fn decide(before: Heap, after: Heap, required: Order? = none) -> Verdict {
+  // A verdict never goes by the objects that a diagnosis guessed at.
+  proved require heap.is_scanned(before) and heap.is_scanned(after)
+
   // Only a correct collection passes, and only in the order that's required.
   claim if result is :correct(pairing) { is_solution(before, after, pairing, required) }
 

@@ -11,11 +11,11 @@ import ./paths { Paths }
 pub data Detail { findings_per_fault: Int? = 3, runs_per_path: Int? = 24 }
 
 // Everything that a finding's words can refer to.
-type Case { before: read Heap, after: read Heap, diagnosis: Diagnosis, detail: Detail }
+type Case { before: read Heap, diagnosis: Diagnosis, detail: Detail }
 
 pub fn write<E>(
   before: Heap,
-  after: Heap,
+  take after: Heap,
   take verdict: Verdict,
   detail: Detail,
   print: fn(Str) fails E,
@@ -30,11 +30,11 @@ pub fn write<E>(
     }
     :incorrect(walked) => {
       found = diagnosis.of_walk(before, after, walked)
-      Case { before, after, diagnosis: found, detail }.write(print)
+      Case { before, diagnosis: found, detail }.write(print)
     }
     :misordered(order, pairing, misplaced) => {
-      found = diagnosis.of_order(before, pairing, misplaced)
-      Case { before, after, diagnosis: found, detail }.write(print)
+      found = diagnosis.of_order(before, after, pairing, misplaced)
+      Case { before, diagnosis: found, detail }.write(print)
       print("\nIn this exercise, {order.rule}.")
     }
   }
@@ -52,6 +52,8 @@ fn pass_text(before: Heap, after: Heap) -> Text {
 fn owned_by(heap: Heap, owner: Owner) -> Int {
   heap.blocks.sum(block => if block.owner == owner { Int(block.range.size) } else { 0 })
 }
+
+fn Case.after(self) -> read Heap { @diagnosis.after }
 
 fn Case.write<E>(self, print: fn(Str) fails E) {
   var counts = List.filled(Fault.all.size, 0)
@@ -87,7 +89,7 @@ fn Case.finding_text(self, finding: Finding) -> Text {
       "{path}, which was at {hex(@before.address_of(id))}"
     }
     :spare_copy(original, spare) =>
-      "{hex(@after.address_of(spare))} is a copy of {@path(original)} that no root leads to"
+      "{hex(@after().address_of(spare))} is a copy of {@path(original)} that no root leads to"
     :contents(id) => "{@located(id)}: {@change_text(id)}"
     :mark(id) => @located(id)
     :space(flaw) => @flaw_text(flaw)
@@ -102,12 +104,12 @@ fn Case.path(self, original: Id) -> Text {
 
 // A paired object's path and its new address.
 fn Case.located(self, original: Id) -> Text {
-  "{@path(original)} at {hex(@after.address_of(@diagnosis.pairing.survivor_of(original)))}"
+  "{@path(original)} at {hex(@after().address_of(@diagnosis.pairing.survivor_of(original)))}"
 }
 
 fn Case.reference_text(self, slot: Slot, is_gone: Bool, fault: Fault) -> Text {
   path = @diagnosis.paths.to_slot(@before, slot, @detail.runs_per_path)
-  address = @after.address_in(@diagnosis.pairing.slot_after(slot))
+  address = @after().address_in(@diagnosis.pairing.slot_after(slot))
   verb = if address == @before.address_in(slot) { "still holds" } else { "holds" }
   place = if fault is :split { "a second copy" } else { @place_text(address) }
   actual = if address == image.null { "is null" } else { "{verb} {hex(address)}, {place}" }
@@ -116,7 +118,7 @@ fn Case.reference_text(self, slot: Slot, is_gone: Bool, fault: Fault) -> Text {
   is_shortest = @diagnosis.paths.ends_with(original, slot)
   object = if is_shortest { "its object" } else { "the object {@path(original)}" }
   whereabouts = if @diagnosis.pairing.forward[original] is some(survivor) {
-    "is now at {hex(@after.address_of(survivor))}"
+    "is now at {hex(@after().address_of(survivor))}"
   } else if is_gone {
     "is gone"
   } else {
@@ -127,7 +129,7 @@ fn Case.reference_text(self, slot: Slot, is_gone: Bool, fault: Fault) -> Text {
 }
 
 fn Case.place_text(self, address: u64) -> Text {
-  match @after.place_of(address) {
+  match @after().place_of(address) {
     :null | :outside => "outside the heap"
     :object(id) => @survivor_text(id)
     :inside(id, distance) => "{distance.with_noun("byte")} into {@survivor_text(id)}"
@@ -141,22 +143,22 @@ fn Case.garbage_paths(self) -> read Paths {
 }
 
 fn Case.leftover_text(self, id: Id) -> Text {
-  path = @garbage_paths().to_object(@after, id, @detail.runs_per_path)
+  path = @garbage_paths().to_object(@after(), id, @detail.runs_per_path)
   if @garbage_paths().is_head(id) {
     "{path}, which no root leads to"
   } else {
-    "{path} at {hex(@after.address_of(id))}"
+    "{path} at {hex(@after().address_of(id))}"
   }
 }
 
 fn Case.change_text(self, original: Id) -> Text {
   survivor = @diagnosis.pairing.survivor_of(original)
-  if diagnosis.first_changed_byte(@before, @after, original, survivor) is some(at) {
+  if diagnosis.first_changed_byte(@before, @after(), original, survivor) is some(at) {
     was = hex(@before.data_of(original)[at])
-    "byte {at} of its data was {was}, and is now {hex(@after.data_of(survivor)[at])}"
+    "byte {at} of its data was {was}, and is now {hex(@after().data_of(survivor)[at])}"
   } else {
     was = @before.objects[original].header.shape_text()
-    "it had {was}, and now has {@after.objects[survivor].header.shape_text()}"
+    "it had {was}, and now has {@after().objects[survivor].header.shape_text()}"
   }
 }
 
@@ -169,12 +171,12 @@ fn Case.flaw_text(self, flaw: Flaw) -> Text {
 }
 
 fn Case.range_text(self, range: Range) -> Text {
-  "{Int(range.size).with_noun("byte")} at {hex(@after.address_at(range.start))}"
+  "{Int(range.size).with_noun("byte")} at {hex(@after().address_at(range.start))}"
 }
 
 fn Case.block_text(self, block: Block) -> Text {
-  address = @after.address_at(block.range.start)
-  if block.owner is :object and @after.resolve(address) is :object(id) {
+  address = @after().address_at(block.range.start)
+  if block.owner is :object and @after().resolve(address) is :object(id) {
     "{@survivor_text(id)} at {hex(address)}"
   } else {
     "the {block.owner.name} range at {hex(address)}"

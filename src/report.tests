@@ -196,6 +196,20 @@ test "leaked data that looks like a header doesn't hide the object after it" {
   expect swept(before, [(0, 8)]) == ["FAIL: bytes with no owner", "8 bytes at 0x1008"]
 }
 
+test "an object that's cut off is still live if a range overlaps it" {
+  after = Image { ..sketch(0x2000, "0x1000 | a"), free: [Range { start: 8, size: 8 }] }
+  expect essentials(report_on(sketch(0x1000, "a | a"), after))[0]
+    == "FAIL: stale reference, live bytes given away"
+}
+
+test "a stale reference doesn't make an object out of a live one's data" {
+  var before = sketch(0x1000, "a b | free:8 a= b=12345678")
+  var after = sketch(0x1000, "0x1008 0x1010 | b=12345678 a= free:8")
+  before.bytes.store_le64(24, 0xB1)
+  after.bytes.store_le64(8, 0xB1)
+  expect essentials(report_on(before, after))[0] == "FAIL: stale reference"
+}
+
 test "a reference that's simply wrong" {
   expect copied("a - | a>b b", "a b | a>b+8 b") == [
     "FAIL: wrong reference",

@@ -19,74 +19,34 @@ fn declared_blocks(image: Image) -> List<Block> {
   blocks
 }
 
-fn scan(image: Image) -> (List<Block>, List<Object>) {
-  proved require is_well_formed(image)
+// Returns the objects' offsets.
+fn scan(image: Image, declared: [Block]) -> List<u32> {
+  proved require is_well_formed(image) and are_declared_in(image, declared)
   claim never panics
   claim terminates
 
   // Each object is really there, and none overlaps another.
-  claim every object in result.1 { is_header_at(image, object.offset, object.header) }
-  claim are_apart(result.1) and result.1.size <= image.bytes.size
+  claim are_objects_in(image, result)
 
   // None starts in a declared range, and none is missed.
-  claim every object in result.1 { layout.declared_over(image, object.offset) == 0 }
-  claim skips_no_object(image, offsets_of(result.1), image.bytes.size)
+  claim every offset in result { layout.declared_over(image, offset) == 0 }
+  claim skips_no_object(image, result, image.bytes.size)
 
-  // The rest of the Heap is built from these.
-  claim every object in result.1 { has_fingerprint(image, object) }
-  claim every id, object in result.1 { object.first_field == fields_before(result.1, id) }
-  claim are_blocks_of(image, result.1, result.0) and are_ready_to_audit(result.0, image.bytes.size)
-
-  declared = declared_blocks(image)
-  var blocks = List<Block>(), objects = List<Object>()
-  var at = 0, next_declared = 0, field_total: u32 = 0
-  while at < image.bytes.size or next_declared < declared.size {
+  var offsets = List<u32>(), at = 0, next_declared = 0
+  while at < image.bytes.size {
     decreases (declared.size - next_declared) + (image.bytes.size - at)
-    invariant 0 <= at <= image.bytes.size
-      and field_total <= at
-      and blocks.size == objects.size + next_declared
-    invariant 0 <= next_declared <= declared.size and are_apart(objects)
-    invariant every object in objects {
-      is_header_at(image, object.offset, object.header)
-        and object.offset + object.header.size() <= at
-    }
-
-    invariant every byte: Int {
-      coverage.owner_count(blocks, byte)
-        == layout.objects_over(image, offsets_of(objects), byte)
-          + coverage.owner_count(declared[..next_declared], byte)
-    }
-
-    invariant every id, object in objects { object.first_field == fields_before(objects, id) }
-    invariant every object in objects { has_fingerprint(image, object) }
-    invariant every block in declared[..next_declared] {
-      min(block.range.end(), image.bytes.size) <= at
-    }
-
-    invariant skips_no_object(image, offsets_of(objects), at)
-    invariant objects.size <= min(at, image.bytes.size)
-    invariant every block in blocks {
-      block.range.start <= at
-        and if declared.get(next_declared) is some(next) {
-          block.range.start <= next.range.start
-        } else {
-          true
-        }
-    }
-
-    invariant field_total == fields_before(objects, objects.size)
+    invariant 0 <= at <= image.bytes.size and offsets.size <= at
+    invariant 0 <= next_declared <= declared.size and are_objects_in(image, offsets)
+    invariant every offset in offsets { layout.end(image, offset) <= at }
+    invariant every block in declared[..next_declared] { block.range.end() <= at }
+    invariant skips_no_object(image, offsets, at)
 
     if declared.get(next_declared) is some(block) and block.range.start <= at {
-      blocks.push(block)
       next_declared += 1
       at = max(at, block.range.end())
     } else if header_at(image, at) is some(found) {
       prove every block in declared { block.range.end() <= at or block.range.start > at }
-      offset = u32(at)
-      hash = fingerprint.of(found, image.bytes[at + found.data_start()..][..found.data_size])
-      blocks.push(Block { range: Range { start: offset, size: u32(found.size()) }, owner: :object })
-      objects.push(Object { offset, header: found, first_field: field_total, fingerprint: hash })
-      field_total += found.field_count
+      offsets.push(u32(at))
       at += found.size()
     } else {
       // Nothing owns this byte. The audit reports it, and the next word may start an object again.
@@ -94,11 +54,11 @@ fn scan(image: Image) -> (List<Block>, List<Object>) {
     }
   }
 
-  (blocks, objects)
+  offsets
 }
 
 // Returns none unless there's an aligned header here, whose object ends inside the heap.
-fn header_at(image: Image, at: Int) -> Header? {
+pub fn header_at(image: Image, at: Int) -> Header? {
   claim if result is some(found) {
     is_header_at(image, at, found)
   } else {
@@ -108,4 +68,72 @@ fn header_at(image: Image, at: Int) -> Header? {
   if at % word_size != 0 { return none }
   found = try header.decode(try image.bytes.le64(at))
   if found.size() <= image.bytes.size - at { found } else { none }
+}
+
+fn read_objects(image: Image, offsets: [u32]) -> List<Object> {
+  proved require is_well_formed(image) and are_objects_in(image, offsets)
+  claim never panics
+  claim offsets_of(result) == offsets and result.size <= image.bytes.size
+  claim every object in result { is_header_at(image, object.offset, object.header) }
+  claim every object in result { has_fingerprint(image, object) }
+  claim every id, object in result { object.first_field == fields_before(result, id) }
+
+  var objects = List<Object>(), field_total: u32 = 0
+  for done, offset in offsets {
+    invariant objects.size == done and every id, object in objects { object.offset == offsets[id] }
+    invariant field_total == fields_before(objects, done)
+    invariant max(field_total, done) <= (offsets.get(done) else image.bytes.size)
+    invariant every object in objects { is_header_at(image, object.offset, object.header) }
+    invariant every object in objects { has_fingerprint(image, object) }
+    invariant every id, object in objects { object.first_field == fields_before(objects, id) }
+
+    found = header_at(image, offset) else panic("each offset is an object's")
+    contents = image.bytes[Int(offset) + found.data_start()..][..found.data_size]
+    hash = fingerprint.of(found, contents)
+    objects.push(Object { offset, header: found, first_field: field_total, fingerprint: hash })
+    field_total += found.field_count
+  }
+
+  objects
+}
+
+// Puts the objects among the declared ranges, in address order.
+fn merge_blocks(image: Image, objects: [Object], declared: [Block]) -> List<Block> {
+  proved require is_well_formed(image) and are_declared_in(image, declared)
+  proved require are_apart(objects) and objects.size <= image.bytes.size
+  proved require every object in objects { is_header_at(image, object.offset, object.header) }
+  claim never panics
+  claim terminates
+  claim are_blocks_of(image, objects, result) and are_ready_to_audit(result, image.bytes.size)
+
+  var blocks = List<Block>(), next_object = 0, next_declared = 0
+  while next_object < objects.size or next_declared < declared.size {
+    decreases (objects.size - next_object) + (declared.size - next_declared)
+    invariant 0 <= next_object <= objects.size and 0 <= next_declared <= declared.size
+    invariant blocks.size == next_object + next_declared
+    invariant are_ready_to_audit(blocks, image.bytes.size)
+    invariant every byte: Int {
+      coverage.owner_count(blocks, byte)
+        == layout.objects_over(image, offsets_of(objects)[..next_object], byte)
+          + coverage.owner_count(declared[..next_declared], byte)
+    }
+
+    invariant every block in blocks {
+      (next_object == objects.size or block.range.start <= objects[next_object].offset)
+        and (next_declared == declared.size
+          or block.range.start <= declared[next_declared].range.start)
+    }
+
+    if objects.get(next_object) is some(object)
+        and (next_declared == declared.size
+          or object.offset < declared[next_declared].range.start) {
+      blocks.push(Block { range: object.range(), owner: :object })
+      next_object += 1
+    } else {
+      blocks.push(declared[next_declared])
+      next_declared += 1
+    }
+  }
+
+  blocks
 }

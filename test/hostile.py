@@ -37,6 +37,15 @@ expect("FAIL: wrong reference", image(roots, headers), image(inside, headers))
 # The whole heap is freed over and over.
 expect("FAIL: bytes declared twice", image([], b""), image([], bytes(size), [(0, size)] * MANY))
 
+# A range hides the header of each object in a chain, so each is only found from the one before it.
+chain = b"".join(header(1, 0) + words(BASE + 16 * (i + 1) % (16 * MANY)) for i in range(MANY))
+hiding = [(16 * i, 1) for i in range(MANY)]
+expect("FAIL: live bytes given away", image([BASE], chain), image([BASE], chain, hiding))
+
+# Every root leads to one huge object that a range hides, and whose last byte has changed.
+changed = image(roots, huge[:-1] + b"x", [(0, 1)])
+expect(r"FAIL: lost object \(freed while live\), bytes with no owner", image(roots, huge), changed)
+
 
 # There's a finding at every object of a chain that turns at every step.
 def zigzag(mark):

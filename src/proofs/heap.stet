@@ -9,6 +9,22 @@ pub proof fn copies_share_a_fingerprint(before: Heap, after: Heap, original: Id,
   }
 }
 
+// Whether these are objects that don't overlap, in address order.
+spec fn are_objects_in(image: Image, offsets: [u32]) -> Bool {
+  (every at in offsets { layout.is_object(image, at) }) and every j in 0..offsets.size {
+    every i in 0..j { layout.end(image, offsets[i]) <= offsets[j] }
+  }
+}
+
+// Whether the blocks are the image's free and padding ranges, in address order.
+spec fn are_declared_in(image: Image, blocks: [Block]) -> Bool {
+  blocks.size <= image.free.size + image.padding.size
+    and are_ready_to_audit(blocks, image.bytes.size)
+    and every byte: Int {
+      coverage.owner_count(blocks, byte) == layout.declared_over(image, byte)
+    }
+}
+
 // Whether each header below the limit was either read, or is inside an object or a declared range.
 spec fn skips_no_object(image: Image, offsets: [u32], limit: Int) -> Bool {
   every at in 0..limit {
@@ -26,16 +42,11 @@ spec fn is_scan(image: Image, offsets: [u32]) -> Bool {
     and every byte: Int { layout.objects_over(image, offsets, byte) <= 1 }
 }
 
-proof fn finds_every_tiling(image: Image, objects: [Object]) {
-  require are_apart(objects), skips_no_object(image, offsets_of(objects), image.bytes.size)
-  require every object in objects {
-    is_header_at(image, object.offset, object.header)
-      and layout.declared_over(image, object.offset) == 0
-  }
+proof fn finds_every_tiling(image: Image, offsets: [u32]) {
+  require are_objects_in(image, offsets), skips_no_object(image, offsets, image.bytes.size)
+  require every at in offsets { layout.declared_over(image, at) == 0 }
+  claim is_only_tiling(image, offsets)
 
-  claim is_only_tiling(image, offsets_of(objects))
-
-  offsets = offsets_of(objects)
   prove every byte: Int { layout.objects_over(image, offsets, byte) <= 1 } by {
     apart_share_no_byte(image, offsets, byte)
   }

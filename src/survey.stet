@@ -1,0 +1,135 @@
+// Takes a second look at which bytes of a failed heap are objects.
+//
+// The scan goes by the declared ranges, so a wrong range misleads it. One that ends too late hides
+// the next object's header, and one that's too short uncovers old bytes that may look like a
+// header. The references are better evidence. These are guesses, so they're only used to explain a
+// failure.
+import ./coverage { Block }
+import ./heap { Heap, Id }
+import ./image { Range, word_size }
+import ./recovery { take_one }
+import ./walk { Walk }
+
+// Returns the offsets of the objects that `after` seems to hold, or none if the scan was right.
+// `live` has the objects from before that the roots lead to.
+pub fn objects(before: Heap, after: Heap, live: [Id], walked: Walk) -> List<u32>? {
+  declared = Declared(after.blocks)
+  trail = follow_broken_references(before, after, walked, declared)
+  if trail.hidden.is_empty() and after.flaws.is_empty() { return none }
+
+  var whole = List<Id>(), overlapped = List<Id>()
+  for id, object in after.objects {
+    if declared.touches(object.range()) { overlapped.push(Id(id)) } else { whole.push(Id(id)) }
+  }
+
+  if trail.hidden.is_empty() and overlapped.is_empty() { return none }
+
+  // An object is needed if a reference leads to it, or if it's like a live one that's missing.
+  var missing = Map<u64, Int>()
+  for id in live {
+    if not trail.is_found[id] { missing.increment(before.objects[id].fingerprint) }
+  }
+
+  var needed = List<Range>(), spare = List<Range>()
+  for position, id in whole + overlapped {
+    object = after.objects[id]
+    if trail.is_referenced[id] or take_one(edit missing, object.fingerprint) {
+      needed.push(object.range())
+    } else if position < whole.size {
+      spare.push(object.range())
+    }
+  }
+
+  offsets = first_come(needed + trail.hidden + spare, after.image.bytes.size)
+  if offsets == after.objects.map(object => object.offset) { none } else { offsets }
+}
+
+// What the references lead to, if they're followed by address, without regard to the scan.
+type Trail {
+  is_found: List<Bool>,       // For each object from before, whether one leads to its copy.
+  is_referenced: List<Bool>,  // For each from after, whether one leads to it.
+  hidden: List<Range> = [],   // The copies that the scan missed.
+}
+
+fn follow_broken_references(before: Heap, after: Heap, walked: Walk, declared: Declared) -> Trail {
+  var trail = Trail {
+    is_found: walked.pairing.forward.map(partner => partner is not none),
+    is_referenced: walked.pairing.backward.map(partner => partner is not none),
+  }
+
+  var waiting = walked.differences.filter_map(difference => {
+    :reference(slot) = difference else return none
+    (before.target_in(slot), after.address_in(walked.pairing.slot_after(slot)))
+  })
+
+  // Each object's data is compared just once, which keeps the time linear.
+  var is_compared = copy trail.is_found
+  while waiting.pop() is some((target, address)) {
+    scanned = after.resolve(address)
+    if scanned is :object(id) { trail.is_referenced[id] = true }
+    :object(original) = target else continue
+    offset = heap.offset_of(after.image, address) else continue
+    found = heap.header_at(after.image, offset) else continue
+    shape = before.objects[original].header
+    if (found.field_count, found.data_size) != (shape.field_count, shape.data_size) { continue }
+
+    // An object that's all declared has been freed, however intact its bytes are.
+    range = Range { start: u32(offset), size: u32(found.size()) }
+    if declared.covers(range) or replace(edit is_compared[original], true) { continue }
+    bytes = after.image.bytes[offset..]
+    if not bytes[found.data_start()..].starts_with(before.data_of(original)) { continue }
+
+    trail.is_found[original] = true
+    if scanned is :stray { trail.hidden.push(range) }
+    for index, field in before.fields_of(original) {
+      waiting.push((field, bytes.load_le64(word_size * (1 + index))))
+    }
+  }
+
+  trail
+}
+
+// Keeps each candidate that overlaps none that was kept before it. Returns their starts, in order.
+fn first_come(candidates: [Range], heap_size: Size) -> List<u32> {
+  var is_taken = List.filled(heap_size / word_size, false), starts = List<u32>()
+  for range in candidates {
+    edit words = is_taken[range.start / word_size..range.end() / word_size]
+    if words.has(true) { continue }
+    words.fill(true)
+    starts.push(range.start)
+  }
+
+  starts.sort_by_int(start => start)
+  starts
+}
+
+// The bytes that are free or padding, as runs in address order, with other bytes between them.
+type Declared { runs: List<Range> }
+
+fn Declared.new(blocks: [Block]) -> Declared {
+  var runs = List<Range>()
+  for block in blocks {
+    if block.owner is :object { continue }
+    if edit runs.last() is some(run) and block.range.start <= run.end() {
+      run.size = u32(max(run.end(), block.range.end()) - run.start)
+    } else {
+      runs.push(block.range)
+    }
+  }
+
+  Declared { runs }
+}
+
+fn Declared.touches(self, range: Range) -> Bool {
+  @first_ending_after(range.start) is some(run) and run.start < range.end()
+}
+
+fn Declared.covers(self, range: Range) -> Bool {
+  @first_ending_after(range.start) is some(run)
+    and run.start <= range.start
+    and range.end() <= run.end()
+}
+
+fn Declared.first_ending_after(self, offset: u32) -> Range? {
+  @runs.get(@runs.partition_point(run => run.end() <= offset))
+}
