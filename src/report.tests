@@ -226,6 +226,13 @@ test "twins that were cut off aren't called lost" {
   ]
 }
 
+test "a twin that's freed is lost, and the twin behind it isn't" {
+  expect in_place("a | a>b b=x>c c=x>-", "a | a>0x1018 free:24 c=x>-") == [
+    "FAIL: lost object (freed while live)",
+    "roots[0].0 still holds 0x1018, in free space or padding, but its object is gone",
+  ]
+}
+
 test "garbage has a path from the head of its dead structure" {
   heap = "a | a z y>z x>a,y,z"
   expect in_place(heap, heap) == [
