@@ -92,3 +92,27 @@ fn expect_only_ranges_blamed(before: Image, after: Image) {
   expect leaks.all(each => each.fault is :leak | :garbage | :dead_cycle | :pinned | :spare_copy)
   expect leaks.is_empty() == unowned.is_empty()
 }
+
+test "if a sweep frees one live object, that's all that is found, whatever its twins" (
+  drawn: Exercise,
+  shape: Shape,
+  count: FewObjects,
+) {
+  for before in [drawn.image(), generate.heap(shape, count, drawn.seed)] {
+    was = Heap(before)
+    correct = collect_untidily(before, :unmoved, 0)
+    for address in collector.breadth_first(before) {
+      after = Image { ..correct, free: correct.free + [extent(before, address)] }
+      expect findings(before, after) is [Finding { fault: :freed, subject: :reference(slot, true) }]
+        and was.address_in(slot) == address
+    }
+  }
+}
+
+test "if a copy updates no reference, no object is called lost, whatever its twins" (
+  drawn: Exercise,
+) {
+  before = drawn.image()
+  after = Image { ..collector.collect(before, :unmoved, 0), base: before.base ^ (1 << 40) }
+  expect findings(before, after).all(each => each.fault is :stale)
+}
