@@ -51,7 +51,7 @@ pub fn of_walk(before: Heap, take after: Heap, take walked: Walk) -> Diagnosis {
     }
   }
 
-  fates = recovery.fates(before, after, paths.reached, walked.pairing)
+  fates = recovery.fates(before, after, paths.reached, walked)
   findings.append(references.findings(before, after, walked, paths, fates.is_gone))
 
   var garbage_paths: Paths? = none

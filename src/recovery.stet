@@ -70,7 +70,8 @@ pub data Fates {
   is_needed: List<Bool>,  // For each from after, whether it seems to be the copy of a live one.
 }
 
-pub fn fates(before: Heap, after: Heap, live: [Id], pairing: Pairing) -> Fates {
+pub fn fates(before: Heap, after: Heap, live: [Id], walked: Walk) -> Fates {
+  pairing = walked.pairing
   missing = live.filter(id => pairing.forward[id] is none)
   var unmatched = Map<u64, Int>()
   for id in missing { unmatched.increment(before.objects[id].fingerprint) }
@@ -79,10 +80,18 @@ pub fn fates(before: Heap, after: Heap, live: [Id], pairing: Pairing) -> Fates {
     pairing.backward[id] is not none or take_one(edit unmatched, after.objects[id].fingerprint)
   })
 
-  // If too few of some twins are left, it's the furthest from the roots that are taken to be gone.
+  // If too few of some twins are left, the first taken to be gone are those that a broken reference
+  // should lead to, since their loss explains it. After them come the furthest from the roots.
+  suspects = walked.broken_references().filter_map(slot => {
+    :object(id) = before.target_in(slot) else return none
+    if pairing.forward[id] is none { id } else { none }
+  })
+
   var is_gone = List.filled(before.objects.size, false)
-  for id in reverse missing {
-    is_gone[id] = take_one(edit unmatched, before.objects[id].fingerprint)
+  for id in suspects + missing.reversed() {
+    if not is_gone[id] {
+      is_gone[id] = take_one(edit unmatched, before.objects[id].fingerprint)
+    }
   }
 
   Fates { is_gone, is_needed }

@@ -31,8 +31,7 @@ pub fn findings(
   paths: Paths,
   is_gone: [Bool],
 ) -> List<Finding> {
-  var slots =
-    walked.differences.filter_map(each => if each is :reference(slot) { slot } else { none })
+  var slots = walked.broken_references()
   slots.sort_by_int(slot => paths.length_of(slot))
 
   // An object that's gone is reported once, at the nearest broken reference to it.

@@ -57,8 +57,7 @@ fn follow_broken_references(before: Heap, after: Heap, walked: Walk, declared: D
     is_referenced: walked.pairing.backward.map(partner => partner is not none),
   }
 
-  var waiting = walked.differences.filter_map(difference => {
-    :reference(slot) = difference else return none
+  var waiting = walked.broken_references().map(slot => {
     (before.target_in(slot), after.address_in(walked.pairing.slot_after(slot)))
   })
 

@@ -121,6 +121,10 @@ pub fn Walk.new(before: Heap, after: Heap) -> Walk {
   walk
 }
 
+pub fn Walk.broken_references(self) -> List<Slot> {
+  @differences.filter_map(each => if each is :reference(slot) { slot } else { none })
+}
+
 // Pairs two objects that no good reference leads to, and walks on from them. It does nothing if
 // either has a partner already.
 pub fn Walk.resume_from(edit self, before: Heap, after: Heap, original: Id, survivor: Id) {
