@@ -102,6 +102,19 @@ test "a damaged object is still recognized, and so is what's behind it" {
   ]
 }
 
+test "an object isn't lost because its changed data happens to be another's" {
+  expect copied("a | a=1>b b=2>c c=0>-", "a | a=1>b b=0>c c=0>-")
+    == ["FAIL: changed data", "roots[0].0 at 0x2018: byte 0 of its data was 0x32, and is now 0x30"]
+}
+
+test "a damaged object is recognized even if only the furthest object leads to it" {
+  expect copied("a | a>b,c b c>b", "0x1000 | b=B c>b") == [
+    "FAIL: lost object (never copied), changed data",
+    "roots[0] still holds 0x1000, outside the heap, but its object is gone",
+    "roots[0].0 at 0x2000: byte 0 of its data was 0x62, and is now 0x42",
+  ]
+}
+
 test "data that was forwarded like a reference" {
   var before = sketch(0x1000, "a | a=12345678"), after = sketch(0x2000, "a | a=12345678")
   before.bytes.store_le64(8, 0x1000)
