@@ -4,6 +4,7 @@ import ./exercise { Exercise }
 import ./generate { Shape }
 import ./image { Image, Range }
 import ./plain
+import ./sketch { sketch }
 
 type FewObjects = Int where 0 <= it <= 40
 
@@ -115,4 +116,50 @@ test "if a copy updates no reference, no object is called lost, whatever its twi
   before = drawn.image()
   after = Image { ..collector.collect(before, :unmoved, 0), base: before.base ^ (1 << 40) }
   expect findings(before, after).all(each => each.fault is :stale)
+}
+
+// Returns the image with one object's data set to `contents`, repeated or cut to fit.
+fn overwritten(take image: Image, address: u64, contents: [u8]) -> Image {
+  start = Int(address - image.base) + 8 + 8 * plain.field_count(image, address)
+  for index in 0..plain.data_size(image, address) {
+    image.bytes[start + index] = contents[index % contents.size]
+  }
+
+  image
+}
+
+test "if one object's data changes, that's all that is found, whatever it now looks like" (
+  drawn: Exercise,
+  layout: Layout,
+) {
+  before = drawn.image()
+  was = Heap(before)
+  correct = collector.collect(before, layout, drawn.seed)
+  for position, address in collector.breadth_first(correct) {
+    // A drawn exercise has objects with the first three of these.
+    for contents in ["x", "y", "\0", "new"] {
+      after = overwritten(correct, address, contents)
+      if after == correct { continue }
+      expect findings(before, after) is [Finding { subject: :contents(id), .. }]
+        and was.address_of(id) == collector.breadth_first(before)[position]
+    }
+  }
+}
+
+test "behind a lost object, a damaged one is found if any survivor still leads to it" (
+  count: FewObjects,
+  holder: u8,
+  damaged: u8,
+) {
+  // The lost object leads to all the others, and one of those leads to the damaged one too.
+  size = count + 2
+  (from, to) = (Int(holder) % size, Int(damaged) % size)
+  if from == to { return }
+  names = List.filled_by(size, number => "n{number}")
+  others = names.map(name => if name == names[from] { "{name}>{names[to]}" } else { name })
+  before = sketch(0x1000, "lost | lost>{names.join(",")} {others.join(" ")}")
+  returned = sketch(0x2000, "0x1000 {names[to]} | {others.join(" ")}")
+  after = Image { ..overwritten(returned, returned.roots[1], "?"), roots: [0x1000] }
+  expect findings(before, after).map(each => each.fault).sorted_by(fault => Int(fault))
+    == [:never_copied, :changed_data]
 }
