@@ -28,6 +28,10 @@ pub fn Header.data_start(self) -> Size { word_size * (1 + Int(@field_count)) }
 // The bytes that the object owns, including the padding after its data.
 pub fn Header.size(self) -> Size { @data_start() + Int(@data_size).round_up(word_size) }
 
+pub fn Header.has_shape_of(self, other: Header) -> Bool {
+  @field_count == other.field_count and @data_size == other.data_size
+}
+
 pub fn Header.shape_text(self) -> Text {
   "{Int(@field_count).with_noun("reference")} and {Int(@data_size).with_noun("byte")} of data"
 }

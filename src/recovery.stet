@@ -2,49 +2,78 @@
 // this, one bad reference would make everything behind it look both lost and leaked.
 //
 // These are guesses, so they're only used to explain a failure.
-import ./heap { Heap, Id, Slot }
+import ./heap { Heap, Id, Object, Slot }
 import ./pairing { Pairing }
 import ./walk { Walk }
 
 // The objects that have one fingerprint from before the collection, as the walk first left them.
-type Lookalikes { unpaired_originals: u32 = 0, unpaired_survivor: Id? = none }
+type Lookalikes {
+  unpaired_originals: u32 = 0,
+  unpaired_survivor: Id? = none,
+  // How many more there are now than were live. It's negative if some are missing.
+  surplus: i32 = 0,
+}
 
 // `live` has the objects from before that the roots lead to, nearest first.
 pub fn resume(before: Heap, after: Heap, live: [Id], edit walked: Walk) {
   if walked.met.size == live.size { return }
-  groups = group_lookalikes(before, after, walked.pairing)
+  groups = group_lookalikes(before, after, live, walked.pairing)
+  resume_at_differences(before, after, groups, 0, edit walked)
 
-  var next_difference = 0
+  // This finds the objects that outlived a lost holder.
   for original in live {
-    // Each new pair is walked in turn, and may add more differences.
-    while next_difference < walked.differences.size {
-      difference = walked.differences[next_difference]
-      next_difference += 1
-      :reference(slot) = difference else continue
-      :object(target) = before.target_in(slot) else continue
-      found = only_copy(groups, before.objects[target].fingerprint)
-        else unknown_object(groups, after, walked.pairing.slot_after(slot))
-      if found is some(survivor) { walked.resume_from(before, after, target, survivor) }
-    }
-
-    // This finds the objects that outlived a lost holder.
     if walked.pairing.forward[original] is none
         and only_copy(groups, before.objects[original].fingerprint) is some(survivor) {
+      first_new = walked.differences.size
       walked.resume_from(before, after, original, survivor)
+      resume_at_differences(before, after, groups, first_new, edit walked)
     }
   }
 }
 
-fn group_lookalikes(before: Heap, after: Heap, pairing: Pairing) -> Map<u64, Lookalikes> {
+// Each new pair is walked in turn, and may add more differences.
+fn resume_at_differences(
+  before: Heap,
+  after: Heap,
+  groups: Map<u64, Lookalikes>,
+  first: Size,
+  edit walked: Walk,
+) {
+  var next = first
+  while next < walked.differences.size {
+    difference = walked.differences[next]
+    next += 1
+    :reference(slot) = difference else continue
+    :object(original) = before.target_in(slot) else continue
+    wanted = before.objects[original]
+    found = only_copy(groups, wanted.fingerprint)
+      else damaged_copy(groups, wanted, after, walked.pairing.slot_after(slot))
+    if found is some(survivor) { walked.resume_from(before, after, original, survivor) }
+  }
+}
+
+fn group_lookalikes(
+  before: Heap,
+  after: Heap,
+  live: [Id],
+  pairing: Pairing,
+) -> Map<u64, Lookalikes> {
+  var is_live = List.filled(before.objects.size, false)
+  for id in live { is_live[id] = true }
+
   var groups = Map<u64, Lookalikes>()
   for id, object in before.objects {
     edit group = groups.get_or_insert(object.fingerprint, Lookalikes {})
-    if pairing.forward[id] is none { group.unpaired_originals += 1 }
+    if pairing.forward[id] is none {
+      group.unpaired_originals += 1
+      if is_live[id] { group.surplus -= 1 }
+    }
   }
 
   for id, object in after.objects {
     if pairing.backward[id] is none and edit groups.get(object.fingerprint) is some(group) {
       group.unpaired_survivor = Id(id)
+      group.surplus += 1
     }
   }
 
@@ -57,10 +86,17 @@ fn only_copy(groups: Map<u64, Lookalikes>, fingerprint: u64) -> Id? {
   if group.unpaired_originals == 1 { group.unpaired_survivor } else { none }
 }
 
-// If a reference leads to an object like none from before, that's probably its own, but damaged.
-fn unknown_object(groups: Map<u64, Lookalikes>, after: Heap, slot: Slot) -> Id? {
+// What a reference leads to is probably its own object, but damaged, if it's like none from before.
+// It's also that if it has the right shape, and is one too many of its kind while the wanted kind
+// is one short.
+fn damaged_copy(groups: Map<u64, Lookalikes>, wanted: Object, after: Heap, slot: Slot) -> Id? {
   :object(id) = after.target_in(slot) else return none
-  if groups.has(after.objects[id].fingerprint) { none } else { id }
+  found = after.objects[id]
+  kind = groups.get(found.fingerprint) else return id
+  is_damaged = found.header.has_shape_of(wanted.header)
+    and kind.surplus > 0
+    and groups[wanted.fingerprint].surplus < 0
+  if is_damaged { id } else { none }
 }
 
 // What became of each object that's still unpaired. Among twins, only their number is known.

@@ -69,8 +69,7 @@ fn follow_broken_references(before: Heap, after: Heap, walked: Walk, declared: D
     :object(original) = target else continue
     offset = heap.offset_of(after.image, address) else continue
     found = heap.header_at(after.image, offset) else continue
-    shape = before.objects[original].header
-    if (found.field_count, found.data_size) != (shape.field_count, shape.data_size) { continue }
+    if not found.has_shape_of(before.objects[original].header) { continue }
 
     // An object that's all declared has been freed, however intact its bytes are.
     range = Range { start: u32(offset), size: u32(found.size()) }
