@@ -125,6 +125,13 @@ test "data that was forwarded like a reference" {
   ]
 }
 
+test "data that was wiped wasn't forwarded, even if it looked like an address" {
+  var before = sketch(0x1000, "a | a=12345678"), after = sketch(0x2000, "a | a=12345678")
+  before.bytes.store_le64(8, 0x1000)
+  after.bytes.store_le64(8, 0)
+  expect essentials(report_on(before, after))[0] == "FAIL: changed data"
+}
+
 // The collector worked in place, at 0x1000.
 fn in_place(before: Str, after: Str) -> List<Text> {
   essentials(report_on(sketch(0x1000, before), sketch(0x1000, after)))
