@@ -163,3 +163,27 @@ test "behind a lost object, a damaged one is found if any survivor still leads t
   expect findings(before, after).map(each => each.fault).sorted_by(fault => Int(fault))
     == [:never_copied, :changed_data]
 }
+
+test "data is said to be forwarded just if it now has its object's new address" (
+  count: FewObjects,
+  layout: Layout,
+  seed: u64,
+  other: u64,
+) {
+  before = generate.heap(:decoys, count, seed)
+  correct = collector.collect(before, layout, seed)
+  old_addresses = collector.breadth_first(before)
+  new_addresses = collector.breadth_first(correct)
+  for holder in new_addresses {
+    at = Int(holder - correct.base) + 8 + 8 * plain.field_count(correct, holder)
+    word = correct.bytes.load_le64(at)
+    forwarded = old_addresses.find(word).map(position => new_addresses[position])
+    for value in [forwarded else word, 0, word ^ 1, holder, other] {
+      if value == word { continue }
+      var after = copy correct
+      after.bytes.store_le64(at, value)
+      expect findings(before, after).map(each => each.fault)
+        == [if value == forwarded { Fault.relocated_data } else { :changed_data }]
+    }
+  }
+}
