@@ -20,6 +20,7 @@
 - If the number of roots changed, nothing else is diagnosed.
 - The order is only judged once the collection is otherwise correct.
 - A reference that still holds its old address is stale if its object survived, and a lost object if it didn't.
+- Changed data counts as forwarded only if its first changed word now leads to the copy of the object that it led to before.
 - A lost object is reported once, at the nearest broken reference. Other broken references are each reported.
 - A live object that ranges cover completely has been freed. If they cover only part of it, even its header, they give live bytes away.
 - Leaked bytes that spell a whole object are reported as garbage or a spare copy. Any others have no owner.

@@ -44,7 +44,7 @@ pub fn of_walk(before: Heap, take after: Heap, take walked: Walk) -> Diagnosis {
     match difference {
       :mark(id) => findings.push(Finding { fault: :marked, subject: :mark(id) })
       :contents(id) => {
-        fault = contents_fault(before, after, id, walked.pairing.survivor_of(id))
+        fault = contents_fault(before, after, walked.pairing, id)
         findings.push(Finding { fault, subject: :contents(id) })
       }
       :reference(_) => {}  // See below.
@@ -74,14 +74,19 @@ fn space_fault(flaw: Flaw) -> Fault {
   }
 }
 
-fn contents_fault(before: Heap, after: Heap, original: Id, survivor: Id) -> Fault {
+fn contents_fault(before: Heap, after: Heap, pairing: Pairing, original: Id) -> Fault {
+  survivor = pairing.survivor_of(original)
   at = first_changed_byte(before, after, original, survivor) else return :resized
-  word = before.data_of(original).le64(at - at % word_size)
-  if word is some(address) and before.resolve(address) is :object(_) {
-    :relocated_data
-  } else {
-    :changed_data
-  }
+  word_at = at - at % word_size
+  was = before.data_of(original).le64(word_at) else return :changed_data
+  now = after.data_of(survivor).load_le64(word_at)
+  (:object(target), :object(moved)) =
+    (before.resolve(was), after.resolve(now)) else return :changed_data
+
+  // Garbage that was copied for the sake of this word has no partner, and nor has its copy.
+  is_forwarded = pairing.forward[target] == moved
+    or (pairing.forward[target] is none and pairing.backward[moved] is none)
+  if is_forwarded { :relocated_data } else { :changed_data }
 }
 
 // Returns where the data of two objects that differ first does so, or none if their shapes differ.

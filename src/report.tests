@@ -125,6 +125,14 @@ test "data that was forwarded like a reference" {
   ]
 }
 
+test "data that was forwarded to a copy of garbage" {
+  var before = sketch(0x1000, "a | a=12345678 x"), after = sketch(0x2000, "a | a=12345678 x")
+  before.bytes.store_le64(8, 0x1010)
+  after.bytes.store_le64(8, 0x2010)
+  expect essentials(report_on(before, after))[0]
+    == "FAIL: data treated as a reference, leftover garbage (held by data)"
+}
+
 test "data that was wiped wasn't forwarded, even if it looked like an address" {
   var before = sketch(0x1000, "a | a=12345678"), after = sketch(0x2000, "a | a=12345678")
   before.bytes.store_le64(8, 0x1000)
