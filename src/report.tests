@@ -281,6 +281,16 @@ test "garbage that hangs from a cycle starts on the cycle" {
   ]
 }
 
+test "a cycle that hangs from another isn't a head" {
+  heap = "a | a z>w x>y y>x,z w>z"
+  expect in_place(heap, heap) == [
+    "FAIL: leftover garbage (cycles)",
+    "0x1040, which no root leads to",
+    "0x1040.0 at 0x1028",
+    "0x1040.1 at 0x1010",
+  ]
+}
+
 test "garbage is blamed on data only if that explains all of it" {
   var before = sketch(0x1000, "a | a=0123456789abcdef x>y y z")
   var after = sketch(0x1000, "a | a=0123456789abcdef x>y y free:16")
