@@ -134,3 +134,22 @@ test "a path to garbage is a shortest one from its head" (drawn: Exercise) {
     expect length == lengths(rooted, Paths.from_roots(rooted))[id]
   }
 }
+
+test "nothing leads to a head of garbage, unless the head leads back to it" (drawn: Exercise) {
+  image = Exercise { ..drawn, roots: [] }.image()
+  found = Heap(image)
+  is_needed = List.filled(found.objects.size, false)
+  dead = garbage.find(found, found, Paths.from_roots(found), is_needed) else return
+  reach = List.filled_by(found.objects.size, id => {
+    Paths.from_roots(Heap(Image { ..image, roots: [found.address_of(Id(id))] }))
+  })
+
+  heads = dead.paths.reached.filter(id => dead.paths.is_head(id))
+  for head in heads {
+    for other in dead.paths.reached {
+      if other != head and reach[other].has(head) {
+        expect reach[head].has(other) and not heads.has(other)
+      }
+    }
+  }
+}
