@@ -3,7 +3,7 @@
 // No root leads to garbage, so its paths start where its dead structure does. If it's exactly what
 // a collector would keep by taking data for references, they lead from the roots through that data.
 import ./finding { Fault, Finding }
-import ./heap { Heap, Id }
+import ./heap { Heap, Id, Target }
 import ./paths { Paths }
 import ./recovery { take_one }
 
@@ -30,18 +30,22 @@ fn unreachable(after: Heap, is_needed: [Bool]) -> List<Id> {
     if is_kept { waiting.extend(after.fields_of(Id(id))) }
   }
 
-  while waiting.pop() is some(target) {
-    if target is :object(id) and not replace(edit is_held[id], true) {
-      waiting.extend(after.fields_of(id))
-    }
-  }
-
+  mark_from(after, waiting, edit is_held)
   var ids = List<Id>()
   for id, held in is_held {
     if not held { ids.push(Id(id)) }
   }
 
   ids
+}
+
+// Marks all that these references lead to, without going through an object that's marked already.
+fn mark_from(heap: Heap, take waiting: List<Target>, edit is_marked: [Bool]) {
+  while waiting.pop() is some(target) {
+    if target is :object(id) and not replace(edit is_marked[id], true) {
+      waiting.extend(heap.fields_of(id))
+    }
+  }
 }
 
 // A leftover is a spare copy if it looks like a live object, and there's no dead one that it could
@@ -100,29 +104,30 @@ fn checksum(heap: Heap, ids: [Id]) -> u64 {
 
 fn as_dead_structures(after: Heap, garbage: [Id]) -> Garbage {
   var is_garbage = List.filled(after.objects.size, false)
-  var referrers = List<Id?>.filled(after.objects.size, none)
+  var has_referrer = List.filled(after.objects.size, false)
   for holder in garbage {
     is_garbage[holder] = true
     for field in after.fields_of(holder) {
-      if field is :object(id) { referrers[id] = holder }
+      if field is :object(id) { has_referrer[id] = true }
     }
   }
 
-  heads = garbage.filter(id => referrers[id] is none)
+  heads = garbage.filter(id => not has_referrer[id])
   var paths = Paths(after)
   paths.add_heads(after, heads, is_garbage)
 
-  // What's left is on or behind a cycle. Going back by referrers until one repeats finds the cycle.
-  var is_passed = List.filled(after.objects.size, false)
-  for id in garbage {
-    if paths.has(id) { continue }
-    var head = id
-    while not replace(edit is_passed[head], true) {
-      head =
-        referrers[head] else panic("an object with no referrer is a head, and has been reached")
-    }
+  // What's left is on or behind a cycle, so mark it from as many starts as it takes. No start leads
+  // to a later one. Taken from last to first, each is then a head unless it's been reached already.
+  var is_marked = List.filled_by(after.objects.size, id => not is_garbage[id] or paths.has(Id(id)))
+  var starts = List<Id>()
+  for id in reverse garbage {
+    if is_marked[id] { continue }
+    starts.push(id)
+    mark_from(after, [:object(id)], edit is_marked)
+  }
 
-    paths.add_heads(after, [head], is_garbage)
+  for id in reverse starts {
+    if not paths.has(id) { paths.add_heads(after, [id], is_garbage) }
   }
 
   fault: Fault = if heads.is_empty() { :dead_cycle } else { :garbage }
