@@ -22,11 +22,49 @@ def run(*arguments):
     return done.returncode, done.stdout, done.stderr
 
 
+def run_on_endless_pipe(start, *arguments):
+    """Fails unless the judge stops reading. The pipe ends at 64 MB, in case it doesn't."""
+    pipes = dict(stdin=subprocess.PIPE, stdout=subprocess.PIPE, stderr=subprocess.PIPE)
+    with subprocess.Popen([os.environ["PROGRAM"], *arguments], bufsize=0, **pipes) as judge:
+        try:
+            for piece in [start] + [bytes(1 << 16)] * 1024:
+                judge.stdin.write(piece)
+        except BrokenPipeError:
+            return judge.wait(60), judge.stdout.read().decode(), judge.stderr.read().decode()
+    raise AssertionError(f"{arguments} read to the end")
+
+
+def expect_refused(run_with, name, why):
+    """Tries the file in each place where the judge takes one."""
+    trouble = (2, "", f"heapjudge: {name} isn't a heap image: {why}\n")
+    for arguments, expected in [
+        (["check", "good", name], (1, f"FAIL: the returned file isn't a heap image: {why}\n", "")),
+        (["check", name, "good"], trouble),
+        (["show", name], trouble),
+    ]:
+        result = run_with(*arguments)
+        assert result == expected, (arguments, result)
+
+
 write("good", GOOD)
 
 # A collector that seeks to an address, and not to an offset, leaves a file larger than any memory.
-write("vast", GOOD, TERABYTE)
-why = f"isn't a heap image: its counts add up to 48 bytes, but it has {TERABYTE}\n"
-result = run("check", "good", "vast")
-assert result == (1, f"FAIL: the returned file {why}", ""), result
-os.remove("vast")
+# One that loops may write forever. Neither is read further than its preamble says that it goes.
+NO_PREAMBLE = "it doesn't begin with a HEAPIMG1 preamble"
+LARGEST = GOOD[:16] + b"\xff" * 16
+for start, why in [
+    (GOOD, f"its counts add up to 48 bytes, but it has {TERABYTE}"),
+    (LARGEST, f"its counts add up to {32 + 25 * (2**32 - 1)} bytes, but it has {TERABYTE}"),
+    (b"", NO_PREAMBLE),
+]:
+    write("vast", start, TERABYTE)
+    expect_refused(run, "vast", why)
+    os.remove("vast")
+
+for start, why in [(GOOD, "its counts add up to 48 bytes, but it has more"), (b"", NO_PREAMBLE)]:
+    expect_refused(lambda *arguments: run_on_endless_pipe(start, *arguments), "/dev/stdin", why)
+
+# A pipe that ends is read like a file.
+for piped, line in [(GOOD, b"PASS: 1 of 1 object"), (GOOD[:-1], b"48 bytes, but it has 47")]:
+    command = [os.environ["PROGRAM"], "check", "good", "/dev/stdin"]
+    assert line in subprocess.run(command, input=piped, capture_output=True, timeout=60).stdout
