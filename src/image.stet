@@ -16,8 +16,9 @@ pub const word_size = 8
 pub const null: u64 = 0
 pub const max_heap_size = (1 << 32) - 1
 
+pub const preamble_size = 32
+
 const magic = "HEAPIMG1"
-const preamble_size = 32
 
 // A position in a heap, or a size, in bytes.
 pub type Offset = Int where 0 <= it <= max_heap_size
@@ -35,6 +36,7 @@ pub data Image {
 pub type Malformed =
   | not_an_image
   | wrong_size(declared: Int, found: Int)
+  | too_long(declared: Int)  // It's a stream, which wasn't read to its end.
   | bad_base(u64)
   | range_outside(Range)
 
@@ -43,6 +45,7 @@ Malformed is Shown {
     match self {
       :not_an_image => "it doesn't begin with a {magic} preamble"
       :wrong_size(declared, found) => "its counts add up to {declared} bytes, but it has {found}"
+      :too_long(declared) => "its counts add up to {declared} bytes, but it has more"
       :bad_base(base) =>
         "its base, {hex(base)}, must be a nonzero multiple of 8 with room for the heap above it"
       :range_outside(range) =>
@@ -93,6 +96,21 @@ spec fn holds_ranges(table: [u8], ranges: [Range]) -> Bool {
   }
 }
 
+// Returns the size that a file has to have, if it starts with these bytes.
+pub fn declared_size(start: [u8]) -> Size fails Malformed {
+  claim every file: List<u8> {
+    every image: Image {
+      if holds(file, image) and start.size >= preamble_size and file.starts_with(start) {
+        succeeds and result == file.size
+      }
+    }
+  }
+
+  if start.size < preamble_size or not start.starts_with(magic) { fail :not_an_image }
+  entries = Int(start.load_le32(20)) + start.load_le32(24) + start.load_le32(28)
+  preamble_size + word_size * entries + start.load_le32(16)
+}
+
 // Takes the file, so that its buffer can become the heap without a second copy in memory.
 pub fn decode(take file: List<u8>) -> Image fails Malformed {
   claim terminates
@@ -101,13 +119,13 @@ pub fn decode(take file: List<u8>) -> Image fails Malformed {
     if holds(old file, image) and is_well_formed(image) { succeeds and result == image }
   }
 
-  if file.size < preamble_size or not file.starts_with(magic) { fail :not_an_image }
+  size = declared_size(file)
+  if file.size != size { fail :wrong_size(size, file.size) }
   base = file.load_le64(8)
   heap_size = file.load_le32(16)
   free_at = preamble_size + word_size * Int(file.load_le32(20))
   padding_at = free_at + word_size * Int(file.load_le32(24))
   heap_at = padding_at + word_size * Int(file.load_le32(28))
-  if file.size != heap_at + heap_size { fail :wrong_size(heap_at + heap_size, file.size) }
   if base == null or base % word_size != 0 or base > u64.max_value() - heap_size {
     fail :bad_base(base)
   }

@@ -38,7 +38,27 @@ data Trouble { message: Text }
 const exit_failed: u8 = 1
 const exit_trouble: u8 = 2
 
-fn read_heap(file: cli.File) -> Heap { Heap(image.decode(io.read(file.path()))) }
+// A collector that runs away can write more than memory holds, so the preamble limits what's read.
+fn read_file(path: Path) -> List<u8> {
+  file = io.open(path)
+  var input = file.reader()
+  _ = input.fill(image.preamble_size)
+  declared = image.declared_size(input.buffered())
+  if input.size() is some(size) and size != declared {
+    fail image.Malformed.wrong_size(declared, size)
+  }
+
+  // A pipe can't be read from its start again, but a file is, if it changes meanwhile.
+  (if input.size() is none {
+    input.read_all(declared)
+  } else {
+    file.read_all(declared)
+  }) catch io.Error { reason: :too_large, .. } {
+    fail image.Malformed.too_long(declared)
+  }
+}
+
+fn read_heap(file: cli.File) -> Heap { Heap(image.decode(read_file(file.path()))) }
 
 fn write_exercise(out: cli.File, recipe: Recipe) -> u8 {
   exercise = generate.heap(recipe.shape, recipe.objects, recipe.seed)
