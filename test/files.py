@@ -68,3 +68,13 @@ for start, why in [(GOOD, "its counts add up to 48 bytes, but it has more"), (b"
 for piped, line in [(GOOD, b"PASS: 1 of 1 object"), (GOOD[:-1], b"48 bytes, but it has 47")]:
     command = [os.environ["PROGRAM"], "check", "good", "/dev/stdin"]
     assert line in subprocess.run(command, input=piped, capture_output=True, timeout=60).stdout
+
+# Output that's lost is trouble, whatever the verdict was.
+write("failing", image([], header(0, 0)))
+write("junk", b"?")
+checks = [["check", "good", after] for after in ["good", "failing", "junk"]]
+for arguments in checks + [["show", "good"]]:
+    with open("/dev/full", "w") as full:
+        command = [os.environ["PROGRAM"], *arguments]
+        done = subprocess.run(command, stdout=full, stderr=subprocess.PIPE, text=True, timeout=60)
+    assert done.returncode == 2 and done.stderr.startswith("heapjudge: "), done
