@@ -124,11 +124,15 @@ fn show(file: cli.File) -> u8 {
 }
 
 fn run(command: Command) -> u8 {
-  match command {
+  exit_code = match command {
     :generate(out, recipe) => write_exercise(out, recipe)
     :check(before, after, options) => check(before, after, options)
     :show(file) => show(file)
   }
+
+  // A print doesn't say if it's lost, but a flush does.
+  if Stdout.flush() is :failed(reason) { fail io.error("standard output", reason) }
+  exit_code
 }
 
 fn main() -> u8 {
