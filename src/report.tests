@@ -88,6 +88,14 @@ test "a root that was dropped" {
   expect copied("a - | a", "a | a") == ["FAIL: there were 2 roots, but 1 came back"]
 }
 
+test "a root that was added" {
+  expect report_on(sketch(8, "a | a"), sketch(8, "a a | a")) == """
+    FAIL: there was 1 root, but 2 came back
+    Likely mistake: A work list was written out with the roots. Each root has to keep its place.
+
+    """
+}
+
 test "a damaged object is still recognized, and so is what's behind it" {
   before = "a | a>b b=hello>c c"
   expect copied(before, "a | a>b b=help!>c !c") == [
