@@ -422,3 +422,10 @@ test "one duplicate is reported as just that" (
     }
   }
 }
+
+test "roots are said to have been dropped just if fewer came back" {
+  (had, returned) = (each(0..4), each(0..4))
+  report = report_on(sketch(8, "{"- ".repeat(had)}|"), sketch(8, "{"- ".repeat(returned)}|"))
+  expect report.contains("dropped") == (returned < had)
+  expect report.contains("Likely mistake") == (returned != had)
+}
