@@ -22,12 +22,7 @@ pub fn write<E>(
 ) {
   match take verdict {
     :correct(_) => print(pass_text(before, after))
-    :roots_changed => {
-      print(
-        "FAIL: there were {before.roots.size.with_noun("root")}, but {after.roots.size} came back"
-      )
-      print("Likely mistake: Null or repeated roots were dropped. Each root has to keep its place.")
-    }
+    :roots_changed => print(roots_text(before.roots.size, after.roots.size))
     :incorrect(walked) => {
       found = diagnosis.of_walk(before, after, walked)
       Case { before, diagnosis: found, detail }.write(print)
@@ -47,6 +42,20 @@ fn pass_text(before: Heap, after: Heap) -> Text {
   free = owned_by(after, :free).with_commas()
   padding = owned_by(after, :padding).with_commas()
   "PASS: {survivors}, leaving {live} live, {free} free and {padding} of padding"
+}
+
+fn roots_text(had: Size, returned: Size) -> Text {
+  verb = if had == 1 { "was" } else { "were" }
+  mistake = if returned < had {
+    "Null or repeated roots were dropped"
+  } else {
+    "A work list was written out with the roots"
+  }
+
+  """
+    FAIL: there {verb} {had.with_noun("root")}, but {returned.with_commas()} came back
+    Likely mistake: {mistake}. Each root has to keep its place.
+    """
 }
 
 fn owned_by(heap: Heap, owner: Owner) -> Int {

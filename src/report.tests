@@ -352,7 +352,9 @@ fn expect_explained(before: Image, after: Image) {
   report = report_on(before, after, none, Detail { findings_per_fault: none })
   expect report.starts_with("PASS: ") == plain.passes(before, after)
   expect report.starts_with("PASS: ")
-    or report.starts_with("FAIL: there were")
+    or report.starts_with(
+      if before.roots.size == 1 { "FAIL: there was" } else { "FAIL: there were" }
+    )
     or report.contains("\n  - ")
 }
 
