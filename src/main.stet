@@ -6,6 +6,7 @@ import ./generate
 import ./heap { Heap }
 import ./image
 import ./judge
+import ./layout
 import ./listing
 import ./order { Order }
 import ./report { Detail }
@@ -40,6 +41,12 @@ const exit_trouble: u8 = 2
 
 // A collector that runs away can write more than memory holds, so the preamble limits what's read.
 fn read_file(path: Path) -> List<u8> {
+  claim before io.open(opened) { opened == path }
+  claim if succeeds {
+    (any io.File.read_all(_, _) returned contents { contents == result })
+      or any io.Reader.read_all(_, _) returned contents { contents == result }
+  }
+
   file = io.open(path)
   var input = file.reader()
   _ = input.fill(image.preamble_size)
@@ -58,7 +65,15 @@ fn read_file(path: Path) -> List<u8> {
   }
 }
 
-fn read_heap(file: cli.File) -> Heap { Heap(image.decode(read_file(file.path()))) }
+fn read_heap(file: cli.File) -> Heap {
+  claim if succeeds {
+    any read_file(path) returned contents {
+      path == file.path() and image.holds(contents, result.image)
+    }
+  }
+
+  Heap(image.decode(read_file(file.path())))
+}
 
 fn write_exercise(out: cli.File, recipe: Recipe) -> u8 {
   exercise = generate.heap(recipe.shape, recipe.objects, recipe.seed)
@@ -68,6 +83,14 @@ fn write_exercise(out: cli.File, recipe: Recipe) -> u8 {
 }
 
 fn read_exercise(file: cli.File) -> Heap {
+  // Nothing is judged against an unsound exercise, or against any other than this file's.
+  claim if succeeds {
+    layout.is_exercise(result.image, heap.offsets_of(result.objects))
+      and any read_heap(given) returned found {
+        identical(given, file) and identical(found, result)
+      }
+  }
+
   before = read_heap(file) catch image.Malformed(why) {
     fail Trouble { message: "{file.text()} isn't a heap image: {why}" }
   }
