@@ -66,6 +66,7 @@ fn read_file(path: Path) -> List<u8> {
 }
 
 fn read_heap(file: cli.File) -> Heap {
+  claim if succeeds { heap.is_scanned(result) }
   claim if succeeds {
     any read_file(path) returned contents {
       path == file.path() and image.holds(contents, result.image)
@@ -85,7 +86,8 @@ fn write_exercise(out: cli.File, recipe: Recipe) -> u8 {
 fn read_exercise(file: cli.File) -> Heap {
   // Nothing is judged against an unsound exercise, or against any other than this file's.
   claim if succeeds {
-    layout.is_exercise(result.image, heap.offsets_of(result.objects))
+    heap.is_scanned(result)
+      and layout.is_exercise(result.image, heap.offsets_of(result.objects))
       and any read_heap(given) returned found {
         identical(given, file) and identical(found, result)
       }
@@ -126,6 +128,10 @@ fn check(before_file: cli.File, after_file: cli.File, options: CheckOptions) -> 
     Console.print("FAIL: the returned file isn't a heap image: {why}")
     return exit_failed
   }
+
+  // This is what decide requires. Without these steps, it takes the prover a long search.
+  prove heap.is_scanned(before)
+  prove heap.is_scanned(after)
 
   var detail = Detail {}
   if options.all { detail.findings_per_fault = none }
