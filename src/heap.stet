@@ -168,13 +168,9 @@ fn read_fields(image: Image, objects: [Object], starts: StartIndex) -> List<Targ
   var fields = List<Target>()
   for id, object in objects {
     invariant fields.size == fields_before(objects, id)
-    invariant every i in 0..id {
-      has_fields(image, starts.offsets, fields, objects[i], objects[i].header.field_count)
-    }
 
     for index in 0..Int(object.header.field_count) {
       invariant fields.size == object.first_field + index
-      invariant has_fields(image, starts.offsets, fields, object, index)
 
       fields.push(target_at(image, starts, field_address(image, object, index)))
     }

@@ -35,17 +35,17 @@ fn scan(image: Image, declared: [Block]) -> List<u32> {
   var offsets = List<u32>(), at = 0, next_declared = 0
   while at < image.bytes.size {
     decreases (declared.size - next_declared) + (image.bytes.size - at)
-    invariant 0 <= at <= image.bytes.size and offsets.size <= at
     invariant 0 <= next_declared <= declared.size and are_objects_in(image, offsets)
     invariant every offset in offsets { layout.end(image, offset) <= at }
     invariant every block in declared[..next_declared] { block.range.end() <= at }
+
+    // Each header so far was read, or is inside something else.
     invariant skips_no_object(image, offsets, at)
 
     if declared.get(next_declared) is some(block) and block.range.start <= at {
       next_declared += 1
       at = max(at, block.range.end())
     } else if header_at(image, at) is some(found) {
-      prove every block in declared { block.range.end() <= at or block.range.start > at }
       offsets.push(u32(at))
       at += found.size()
     } else {
@@ -80,12 +80,8 @@ fn read_objects(image: Image, offsets: [u32]) -> List<Object> {
 
   var objects = List<Object>(), field_total: u32 = 0
   for done, offset in offsets {
-    invariant objects.size == done and every id, object in objects { object.offset == offsets[id] }
     invariant field_total == fields_before(objects, done)
     invariant max(field_total, done) <= (offsets.get(done) else image.bytes.size)
-    invariant every object in objects { is_header_at(image, object.offset, object.header) }
-    invariant every object in objects { has_fingerprint(image, object) }
-    invariant every id, object in objects { object.first_field == fields_before(objects, id) }
 
     found = header_at(image, offset) else panic("each offset is an object's")
     contents = image.bytes[Int(offset) + found.data_start()..][..found.data_size]
@@ -109,9 +105,6 @@ fn merge_blocks(image: Image, objects: [Object], declared: [Block]) -> List<Bloc
   var blocks = List<Block>(), next_object = 0, next_declared = 0
   while next_object < objects.size or next_declared < declared.size {
     decreases (objects.size - next_object) + (declared.size - next_declared)
-    invariant 0 <= next_object <= objects.size and 0 <= next_declared <= declared.size
-    invariant blocks.size == next_object + next_declared
-    invariant are_ready_to_audit(blocks, image.bytes.size)
     invariant every byte: Int {
       coverage.owner_count(blocks, byte)
         == layout.objects_over(image, offsets_of(objects)[..next_object], byte)

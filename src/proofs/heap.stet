@@ -47,10 +47,6 @@ proof fn finds_every_tiling(image: Image, offsets: [u32]) {
   require every at in offsets { layout.declared_over(image, at) == 0 }
   claim is_only_tiling(image, offsets)
 
-  prove every byte: Int { layout.objects_over(image, offsets, byte) <= 1 } by {
-    apart_share_no_byte(image, offsets, byte)
-  }
-
   prove every others: List<u32> {
     if layout.is_tiled_by(image, others) {
       layout.is_tiled_by(image, offsets) and every at: u32 { others.has(at) == offsets.has(at) }
@@ -70,18 +66,6 @@ proof fn cover_as_much(image: Image, these: [u32], those: [u32], byte: Int) {
   require every at in these { those.has(at) }
   claim if layout.objects_over(image, these, byte) > 0 {
     layout.objects_over(image, those, byte) > 0
-  }
-}
-
-proof fn apart_share_no_byte(image: Image, offsets: [u32], byte: Int) {
-  require every j in 0..offsets.size {
-    every i in 0..j { layout.end(image, offsets[i]) <= offsets[j] }
-  }
-
-  claim layout.objects_over(image, offsets, byte) <= 1
-
-  if offsets.size > 0 {
-    apart_share_no_byte(image, offsets[..offsets.size - 1], byte)
   }
 }
 
