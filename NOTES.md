@@ -2,7 +2,8 @@
 
 ## Open questions
 - **How much padding is fair?** SPEC.md accepts any declared padding, so a collector that calls all of its garbage padding passes. The verdict prints the padding's size, for the marker to see. Should an exercise be able to limit it?
-- **What is a path to garbage?** By definition, no root leads to it. Its path starts at the head of its dead structure, or at the live data that holds its old address.
+- **May the returned heap be another size?** SPEC.md only accounts for the bytes that come back, so any size passes. That suits a collector that grows or shrinks its heap, but one that cuts off its free space passes too. Should an exercise be able to require the old size?
+- **What is a path to garbage?** By definition, no root leads to it. Its path starts at the head of its dead structure, which may be any object on a cycle that no other garbage leads to, or at the live data that holds its old address.
 - **Which orders can an exercise require?** SPEC.md names none. There are four: unmoved, sliding, breadth-first and depth-first. None of them forbids gaps between the survivors.
 
 ## Rules that must always hold
@@ -21,6 +22,7 @@
 - The order is only judged once the collection is otherwise correct.
 - A reference that still holds its old address is stale if its object survived, and a lost object if it didn't.
 - Changed data counts as forwarded only if its first changed word now leads to the copy of the object that it led to before.
+- If some twins are missing, those that a broken reference should lead to are taken to be the lost ones.
 - A lost object is reported once, at the nearest broken reference. Other broken references are each reported.
 - A live object that ranges cover completely has been freed. If they cover only part of it, even its header, they give live bytes away.
 - Leaked bytes that spell a whole object are reported as garbage or a spare copy. Any others have no owner.

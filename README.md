@@ -37,7 +37,7 @@ Build it with `stet build -o heapjudge`. test/cheney.c is a copying collector th
 | `dead` | nothing is live |
 | `full` | everything is live, and no byte is free |
 
-`check BEFORE AFTER` exits with 0 for a pass and 1 for a failure, which includes an AFTER that isn't an image. It exits with 2 if there's no verdict, because of a wrong option, a file that can't be read or an unsound BEFORE.
+`check BEFORE AFTER` exits with 0 for a pass and 1 for a failure, which includes an AFTER that isn't an image. It exits with 2 if there's no verdict, because of a wrong option, a file that can't be read, an unsound BEFORE or a report that can't be written. Any other code, as for a closed pipe or a heap that's too large for memory, isn't a verdict either.
 - `--order` requires the survivors to be `unmoved`, in their old address order (`sliding`), in `breadth-first` order, or in `depth-first` preorder. Roots and fields are taken from first to last.
 - `--all` lists every finding, and not just three of each kind.
 - `--full-paths` never leaves out the start of a path.
@@ -50,7 +50,7 @@ Build it with `stet build -o heapjudge`. test/cheney.c is a copying collector th
 |-|-|
 | `roots[2].1.0` | root 2, then field 1, then field 0, in the heap from before |
 | `roots[2].0{500}` | field 0, five hundred times |
-| `<90 steps to 0x1f8>.1.0` | the path turns more than 24 times, so it's given from the object that was at 0x1f8 |
+| `<90 steps to 0x1f8>.1.0` | the path turns 24 times or more, so it's given from the object that was at 0x1f8 |
 | `0x2040.1` | garbage, from the head of its dead structure at 0x2040 in the returned heap |
 | `roots[0].data[8]` | garbage whose old address is at byte 8 of a live object's data |
 
@@ -79,10 +79,10 @@ The returned heap may have any base and size, and has to have the same roots in 
 - Each byte of the returned heap is in exactly one survivor, free range or padding range. So no garbage is left, outside what's declared free or padding.
 - With `--order`, the survivors' addresses are in that order.
 
-A collection that fails for its order meets the other three. If `check` comes to a verdict, it's on the two files and the order that it was given, and its code is 0 for a pass and 1 otherwise.
+A collection that fails for its order meets the other three. If `check` comes to a verdict, it's on what it read from the two files, with a sound exercise and the order that it was given. Its code is then 0 for a pass and 1 otherwise, unless the report can't be written.
 
 **Proved of reading an image.**
-- A file in the format above is read exactly, if its ranges end inside its heap and its heap ends below address 2^64. Any other is refused.
+- A file in the format above is decoded exactly, if its ranges end inside its heap and its heap ends below address 2^64. Any other is refused.
 - The objects, data, roots and references that are judged are the ones in the file's bytes. If any choice of objects gives each byte one owner, those are the objects that are found.
 - An image is accepted as an exercise if, and only if, each byte has one owner, nothing is marked, and each root and reference is null or an object's address.
 
@@ -90,9 +90,13 @@ Decoding a file, finding its objects, checking the exercise and reaching the ver
 
 **Only tested.** Here, indexes and sums that aren't proved safe are checked at run time.
 - That those definitions say what's meant. Verdicts are compared with a slow, plain judge's, on correct and damaged collections of generated heaps and of small random graphs.
+- Getting a file into memory, which stops at the size that its preamble gives.
 - The command line, the generator, writing an image, `show`, and the words and numbers in a report.
 - That every failure has a finding, that paths are shortest, and that a diagnosis doesn't crash.
-- The diagnoses. They're informed guesses, made after the verdict. Among objects with equal contents, one mistake can be named as another. The same goes for different objects with one fingerprint, a 64-bit SipHash, though it takes billions of tries to find such a pair.
+- The diagnoses. They're informed guesses, made after the verdict. One mistake can be named as another in these cases:
+  - A bad reference lands on a twin of its object, or changed data becomes that of another changed object. This mostly happens to collectors that compact in place.
+  - A collector makes several mistakes, and one hides the objects that would show another.
+  - Two different objects have one fingerprint, a 64-bit SipHash, though it takes billions of tries to find such a pair.
 - The time, on large heaps, and on images built to cause repeated work or to share a fingerprint. A heap of 3 million objects (140 MB) took 1.1 s to pass and up to 4 s to diagnose. One of 30 million took 13 s and up to 38 s, in 5 to 8 GB.
 
 `stet test --scripts` needs Python 3. Without a C compiler, it skips only the run of test/cheney.c. slow/largest.sh tries 30 million objects, and is run by hand.
