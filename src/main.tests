@@ -84,3 +84,24 @@ test "--all and --full-paths print what's otherwise left out" with scenarios {
     expect run_command("check before after --full-paths").stdout.count("- roots[0].0.1.0.1") == 3
   })
 }
+
+fn failure(title: Str, mistake: Str, findings: [Str]) -> CommandResult {
+  heading = "FAIL: {title}\n\n{title} ({findings.size})\n  Likely mistake: {mistake}\n"
+  CommandResult { exit_code: 1, stdout: heading + findings.map(each => "  - {each}\n").join("") }
+}
+
+fn misaligned(finding: Str) -> CommandResult {
+  failure(
+    "misaligned object",
+    "A size wasn't rounded up to whole words. Every object has to start at a multiple of 8.",
+    [finding],
+  )
+}
+
+test "a collector that doesn't round sizes up is told that an object is misaligned" with scenarios {
+  with_tool(() => {
+    write_image("before", sketch(0x1000, "a | free:8 a=abc>hello hello"))
+    write_image("after", sketch(0x2000, "a | free:8 a=abc>hello hello free:8", rounding: 1))
+    expect run_command("check before after") == misaligned("roots[0].0 at 0x201b")
+  })
+}
