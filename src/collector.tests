@@ -60,6 +60,38 @@ pub fn collect(before: Image, layout: Layout, seed: u64) -> Image {
   }
 
   add_space(edit after, max(before.bytes.size - after.bytes.size, 0), true)
+  forwarded(before, after, live, moved)
+}
+
+// This collector's only mistake is where it puts objects. It doesn't round their sizes up, and the
+// heap ends with the last one. The first few start as far into a word as their skews say. So do the
+// rest, with `other_skew`, or if that's none, each starts where the one before it ends.
+pub fn collect_unaligned(
+  before: Image,
+  layout: Layout,
+  seed: u64,
+  skews: [u8],
+  other_skew: u8?,
+) -> Image {
+  is_in_place = layout is :unmoved | :sliding
+  var after = Image { base: if is_in_place { before.base } else { before.base ^ (1 << 40) } }
+  var moved = Map<u64, u64>()
+  moved[0] = 0
+  live = survivors(before, layout, seed)
+  for position, address in live {
+    if (skews.get(position) else other_skew) is some(skew) {
+      add_space(edit after, (skew - after.bytes.size).floor_mod(8), skew % 2 == 0)
+    }
+
+    moved[address] = after.base + u64(after.bytes.size)
+    size = 8 + 8 * plain.field_count(before, address) + plain.data_size(before, address)
+    after.bytes.extend(before.bytes[Int(address - before.base)..][..size])
+  }
+
+  forwarded(before, after, live, moved)
+}
+
+fn forwarded(before: Image, take after: Image, live: [u64], moved: Map<u64, u64>) -> Image {
   after.roots = before.roots.map(root => moved[root])
   for address in live {
     for index, reference in references(before, address) {
@@ -74,6 +106,16 @@ fn add_space(edit image: Image, size: Int, is_free: Bool) {
   range = Range { start: u32(image.bytes.size), size: u32(size) }
   if is_free { image.free.push(range) } else { image.padding.push(range) }
   image.bytes.grow_by(size, 0)
+}
+
+// Returns the image with one object's data set to `contents`, repeated or cut to fit.
+pub fn overwritten(take image: Image, address: u64, contents: [u8]) -> Image {
+  start = Int(address - image.base) + 8 + 8 * plain.field_count(image, address)
+  for index in 0..plain.data_size(image, address) {
+    image.bytes[start + index] = contents[index % contents.size]
+  }
+
+  image
 }
 
 // Each number picks one of the possible places or values. Some damage turns out to be harmless.

@@ -1,5 +1,5 @@
 // Each test makes one kind of mistake in a correct collection, and says what has to be found.
-import ./collector { Layout }
+import ./collector { Layout, overwritten }
 import ./exercise { Exercise }
 import ./generate { Shape }
 import ./image { Image, Range }
@@ -116,16 +116,6 @@ test "if a copy updates no reference, no object is called lost, whatever its twi
   before = drawn.image()
   after = Image { ..collector.collect(before, :unmoved, 0), base: before.base ^ (1 << 40) }
   expect findings(before, after).all(each => each.fault is :stale)
-}
-
-// Returns the image with one object's data set to `contents`, repeated or cut to fit.
-fn overwritten(take image: Image, address: u64, contents: [u8]) -> Image {
-  start = Int(address - image.base) + 8 + 8 * plain.field_count(image, address)
-  for index in 0..plain.data_size(image, address) {
-    image.bytes[start + index] = contents[index % contents.size]
-  }
-
-  image
 }
 
 test "if one object's data changes, that's all that is found, whatever it now looks like" (

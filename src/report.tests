@@ -1,4 +1,4 @@
-import ./collector { Damage, Layout }
+import ./collector { Damage, Layout, collect_unaligned }
 import ./exercise { Exercise }
 import ./generate { Shape }
 import ./image { Image }
@@ -430,4 +430,57 @@ test "roots are said to have been dropped just if fewer came back" {
   report = report_on(sketch(8, "{"- ".repeat(had)}|"), sketch(8, "{"- ".repeat(returned)}|"))
   expect report.contains("dropped") == (returned < had)
   expect report.contains("Likely mistake") == (returned != had)
+}
+
+test "a collector that only misaligns objects is told so, and nothing else" (
+  drawn: Exercise,
+  shape: Shape,
+  count: FewObjects,
+  layout: Layout,
+  skews: List<u8>,
+  other_skew: u8?,
+) {
+  for before in [drawn.image(), generate.heap(shape, count, drawn.seed)] {
+    expect_only_misaligned(before, collect_unaligned(before, layout, drawn.seed, [], none))
+    expect_only_misaligned(before, collect_unaligned(before, layout, drawn.seed, skews, other_skew))
+  }
+}
+
+test "one misaligned object is found, even if its data hides the objects that lead to it" (
+  shape: Shape,
+  layout: Layout,
+  seed: u64,
+) {
+  var before = generate.heap(shape, 12, seed)
+  live = collector.breadth_first(before)
+  for skew in 1..8 {
+    // Once the object is misaligned, this has a header at a multiple of 8.
+    decoy = List.filled(8 - skew, u8(0)) + [0xB1, 0, 6, 0, 0, 0, 0, 0]
+    for address in live { before = collector.overwritten(before, address, decoy) }
+    for position in 0..live.size {
+      skews = List.filled(position, u8(0)) + [u8(skew)]
+      expect_only_misaligned(before, collect_unaligned(before, layout, seed, skews, 0))
+    }
+  }
+}
+
+fn expect_only_misaligned(before: Image, after: Image) {
+  misaligned = collector.breadth_first(after).filter(address => address % 8 != 0)
+  if misaligned.is_empty() { return }
+  lines = essentials(report_on(before, after, detail: Detail { findings_per_fault: none }))
+  expect lines[0] == "FAIL: misaligned object"
+
+  // No object is named twice, or wrongly.
+  named = misaligned.filter(address => lines.any(line => line.ends_with(" at {hex(address)}")))
+  expect named.size == lines.size - 1
+
+  // Only those that are behind others may be left out.
+  var waiting = copy after.roots, seen = Set<u64>()
+  while waiting.pop() is some(address) {
+    if address % 8 != 0 {
+      expect named.has(address)
+    } else if address != 0 and seen.add(address) {
+      waiting.extend(plain.references(after, address))
+    }
+  }
 }
