@@ -14,11 +14,13 @@
 5. A failure always says what's wrong, and each path that it gives is a shortest one.
 6. No image, however damaged, crashes the judge or takes it much more than linear time.
 7. Every generated heap is a valid exercise, and the same options give the same heap.
+8. A collector whose only mistake is to put objects at unaligned addresses is told so, and is never told that it lost one.
 
 ## Other rules
 - An exercise has to be sound throughout: every byte has one owner, nothing is marked, and even garbage has no stray references.
 - A range of size 0 declares nothing. One that runs past the heap's end makes the file malformed, so nothing else is diagnosed.
-- If the number of roots changed, nothing else is diagnosed.
+- If the number of roots changed, nothing else is diagnosed, not even a misaligned object.
+- A misaligned object is reported once, at the nearest reference that shows it, nearest first. Only its header has to be inside the heap.
 - The order is only judged once the collection is otherwise correct.
 - A reference that still holds its old address is stale if its object survived, and a lost object if it didn't.
 - Changed data counts as forwarded only if its first changed word now leads to the copy of the object that it led to before.

@@ -42,6 +42,8 @@ Build it with `stet build -o heapjudge`. test/cheney.c is a copying collector th
 - `--all` lists every finding, and not just three of each kind.
 - `--full-paths` never leaves out the start of a path.
 
+An object is misaligned if a root or a survivor's field that should lead to it holds an address that isn't a multiple of 8, and its header is there, with any mark. If any object is misaligned, nothing else is diagnosed, and misaligned objects behind it may not be listed.
+
 `show IMAGE` lists an image's roots, objects and ranges.
 
 ## Reading a path

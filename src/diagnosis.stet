@@ -1,4 +1,5 @@
 // Explains a collection that has already failed. Nothing here can change the verdict.
+import ./alignment
 import ./coverage { Flaw }
 import ./finding { Fault, Finding }
 import ./garbage
@@ -9,7 +10,7 @@ import ./pairing { Pairing }
 import ./paths { Paths }
 import ./recovery
 import ./references
-import ./survey
+import ./survey { Survey }
 import ./walk { Walk }
 
 pub data Diagnosis {
@@ -32,12 +33,27 @@ pub fn of_order(
 
 pub fn of_walk(before: Heap, take after: Heap, take walked: Walk) -> Diagnosis {
   paths = Paths.from_roots(before)
-  if survey.objects(before, after, paths.reached, walked) is some(offsets) {
+  surveyed = Survey(before, after, paths.reached, walked)
+  if surveyed.offsets is some(offsets) {
     after = after.with_objects(offsets)
     walked = Walk(before, after)
   }
 
   recovery.resume(before, after, paths.reached, edit walked)
+
+  // The survey finds the survivors that the scan missed, and the recovery those that are cut off.
+  misaligned = alignment.findings(
+    before,
+    after,
+    paths,
+    survey.broken_references(after, walked) + surveyed.unaligned,
+  )
+
+  // A misaligned object would look lost, and its bytes leaked, so nothing else can be trusted.
+  if not misaligned.is_empty() {
+    return Diagnosis { after, findings: misaligned, pairing: walked.pairing, paths }
+  }
+
   var findings =
     after.flaws.map(flaw => Finding { fault: space_fault(flaw), subject: :space(flaw) })
   for difference in walked.differences {

@@ -2,9 +2,11 @@
 import ./coverage { Flaw }
 import ./heap { Id, Slot }
 import ./order { Misplaced }
+import ./survey { Reference }
 
 // A report lists the faults in this order, which puts causes ahead of their usual consequences.
 pub table Fault    | title: Str                        | mistake: Str {
+  misaligned       | "misaligned object"               | "A size wasn't rounded up to whole words. Every object has to start at a multiple of 8."
   stale            | "stale reference"                 | "The object moved, but this root or field wasn't updated. Check that every one is forwarded, even if its object has been seen before."
   split            | "split sharing"                   | "A shared object was copied again. Leave a forwarding address in the original, and look for one before copying."
   merged           | "merged objects"                  | "Objects with equal contents were treated as one. Only an address says whether an object has been seen before."
@@ -31,6 +33,7 @@ pub table Fault    | title: Str                        | mistake: Str {
 // What a finding is about. An id is one from before the collection, unless it says otherwise.
 pub type Subject =
   | reference(Slot, is_object_gone: Bool)
+  | misaligned(Reference)
   | gone(Id)
   | leftover(Id)  // The id is from after.
   | pinned(Id)

@@ -32,6 +32,11 @@ pub fn Header.has_shape_of(self, other: Header) -> Bool {
   @field_count == other.field_count and @data_size == other.data_size
 }
 
+// Whether the bytes start with this header, with any mark.
+pub fn Header.matches(self, bytes: [u8]) -> Bool {
+  bytes.le64(0) is some(word) and decode(word) is some(found) and found.has_shape_of(self)
+}
+
 pub fn Header.shape_text(self) -> Text {
   "{Int(@field_count).with_noun("reference")} and {Int(@data_size).with_noun("byte")} of data"
 }

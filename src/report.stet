@@ -91,6 +91,10 @@ fn Case.write<E>(self, print: fn(Str) fails E) {
 fn Case.finding_text(self, finding: Finding) -> Text {
   match finding.subject {
     :reference(slot, is_gone) => @reference_text(slot, is_gone, finding.fault)
+    :misaligned(reference) => {
+      path = @diagnosis.paths.to_slot(@before, reference.slot, @detail.runs_per_path)
+      "{path} at {hex(reference.address)}"
+    }
     :gone(id) => "{@path(id)}, which was at {hex(@before.address_of(id))}"
     :leftover(id) => @leftover_text(id)
     :pinned(id) => {

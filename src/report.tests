@@ -432,6 +432,59 @@ test "roots are said to have been dropped just if fewer came back" {
   expect report.contains("Likely mistake") == (returned != had)
 }
 
+// The collector copied from 0x1000 to 0x2000, and didn't round sizes up.
+fn packed(before: Str, after: Str) -> List<Text> {
+  essentials(report_on(sketch(0x1000, before), sketch(0x2000, after, rounding: 1)))
+}
+
+test "each misaligned object is reported once, at its nearest reference, nearest first" {
+  heap = "a d d | a=>b,c,d b=>c,e e c d"
+  expect packed(heap, heap)
+    == ["FAIL: misaligned object", "roots[1] at 0x204a", "roots[0].1 at 0x2041"]
+  expect packed(heap, "a - d | a=>b,c,d b=>c,e pad:1 e c d") == [
+    "FAIL: misaligned object",
+    "roots[2] at 0x204b",
+    "roots[0].1 at 0x2042",
+    "roots[0].0.1 at 0x2039",
+  ]
+}
+
+test "a misaligned object only needs its header, and then nothing else is diagnosed" {
+  after =
+    each("a | a>b !b", "a | a>b b=?", "a | !a>b b dead junk:3", "a | a=?>b b", "0x1000 | a>b b")
+  expect packed("a | a>b b", after) == ["FAIL: misaligned object", "roots[0].0 at 0x2011"]
+}
+
+test "a survivor that's cut off still shows a misaligned object, beside those that roots do" {
+  expect packed("a c | a>b b c", "0x1000 c | a>b b c")
+    == ["FAIL: misaligned object", "roots[1] at 0x201a", "roots[0].0 at 0x2011"]
+}
+
+test "a misaligned object is found behind one whose last word the heap cuts short" {
+  expect packed("a | a>b b", "a | pad:7 b a>b")
+    == ["FAIL: misaligned object", "roots[0].0 at 0x2007"]
+}
+
+test "an unaligned address is a misaligned object's only if all of its header is there" {
+  before = sketch(0x1000, "a | a")
+  after = sketch(0x2000, "a | pad:3 a")
+  for at in 0..8 {
+    var changed = copy after
+    changed.bytes[3 + at] ^= 1
+    expect report_on(before, changed).contains("misaligned") == (at == 1)
+  }
+
+  for size in 3..after.bytes.size {
+    cut = Image { ..after, bytes: after.bytes[..size] }
+    expect report_on(before, cut).contains("misaligned") == (size >= 11)
+  }
+}
+
+test "an unaligned address without its object's header is a wrong reference" {
+  expect copied("a | a>b b", "a | a>b+1 b")[0] == "FAIL: wrong reference"
+  expect packed("- | a", "a | pad:1 a")[0] == "FAIL: wrong reference, bytes with no owner"
+}
+
 test "a collector that only misaligns objects is told so, and nothing else" (
   drawn: Exercise,
   shape: Shape,

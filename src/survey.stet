@@ -5,16 +5,33 @@
 // header. The references are better evidence. These are guesses, so they're only used to explain a
 // failure.
 import ./coverage { Block }
-import ./heap { Heap, Id }
+import ./heap { Heap, Id, Slot }
 import ./image { Range, word_size }
 import ./recovery { take_one }
 import ./walk { Walk }
 
-// Returns the offsets of the objects that `after` seems to hold, or none if the scan was right.
+// A root or a field from before the collection, and the address that it holds now.
+pub data Reference { slot: Slot, address: u64 }
+
+pub data Survey {
+  offsets: List<u32>?,  // Of the objects that the heap seems to hold. None if the scan was right.
+  unaligned: List<Reference>,  // Those that were met and don't hold a multiple of 8.
+}
+
 // `live` has the objects from before that the roots lead to.
-pub fn objects(before: Heap, after: Heap, live: [Id], walked: Walk) -> List<u32>? {
+pub fn Survey.new(before: Heap, after: Heap, live: [Id], walked: Walk) -> Survey {
   declared = Declared(after.blocks)
   trail = follow_broken_references(before, after, walked, declared)
+  Survey { offsets: objects(before, after, live, declared, trail), unaligned: trail.unaligned }
+}
+
+pub fn broken_references(after: Heap, walked: Walk) -> List<Reference> {
+  walked.broken_references().map(slot => {
+    Reference { slot, address: after.address_in(walked.pairing.slot_after(slot)) }
+  })
+}
+
+fn objects(before: Heap, after: Heap, live: [Id], declared: Declared, trail: Trail) -> List<u32>? {
   if trail.hidden.is_empty() and after.flaws.is_empty() { return none }
 
   var whole = List<Id>(), overlapped = List<Id>()
@@ -49,6 +66,7 @@ type Trail {
   is_found: List<Bool>,       // For each object from before, whether one leads to its copy.
   is_referenced: List<Bool>,  // For each from after, whether one leads to it.
   hidden: List<Range> = [],   // The copies that the scan missed.
+  unaligned: List<Reference> = [],
 }
 
 fn follow_broken_references(before: Heap, after: Heap, walked: Walk, declared: Declared) -> Trail {
@@ -57,30 +75,40 @@ fn follow_broken_references(before: Heap, after: Heap, walked: Walk, declared: D
     is_referenced: walked.pairing.backward.map(partner => partner is not none),
   }
 
-  var waiting = walked.broken_references().map(slot => {
-    (before.target_in(slot), after.address_in(walked.pairing.slot_after(slot)))
-  })
+  var waiting = broken_references(after, walked)
 
   // Each object's data is compared just once, which keeps the time linear.
   var is_compared = copy trail.is_found
-  while waiting.pop() is some((target, address)) {
-    scanned = after.resolve(address)
+  while waiting.pop() is some(reference) {
+    if reference.address % word_size != 0 {
+      trail.unaligned.push(reference)
+      continue
+    }
+
+    scanned = after.resolve(reference.address)
     if scanned is :object(id) { trail.is_referenced[id] = true }
-    :object(original) = target else continue
-    offset = heap.offset_of(after.image, address) else continue
-    found = heap.header_at(after.image, offset) else continue
-    if not found.has_shape_of(before.objects[original].header) { continue }
+    :object(original) = before.target_in(reference.slot) else continue
+    offset = heap.offset_of(after.image, reference.address) else continue
+    bytes = after.image.bytes[offset..]
+    header = before.objects[original].header
+    if not header.matches(bytes) or header.data_start() > bytes.size { continue }
+
+    // If sizes weren't rounded up, the heap may end before this object's last word does. Then it
+    // can't be one of the heap's objects, but its references still say where others are.
+    range = Range { start: u32(offset), size: u32(min(header.size(), bytes.size)) }
 
     // An object that's all declared has been freed, however intact its bytes are.
-    range = Range { start: u32(offset), size: u32(found.size()) }
     if declared.covers(range) or replace(edit is_compared[original], true) { continue }
-    bytes = after.image.bytes[offset..]
-    if not bytes[found.data_start()..].starts_with(before.data_of(original)) { continue }
+    if not bytes[header.data_start()..].starts_with(before.data_of(original)) { continue }
 
-    trail.is_found[original] = true
-    if scanned is :stray { trail.hidden.push(range) }
-    for index, field in before.fields_of(original) {
-      waiting.push((field, bytes.load_le64(word_size * (1 + index))))
+    if range.size == header.size() {
+      trail.is_found[original] = true
+      if scanned is :stray { trail.hidden.push(range) }
+    }
+
+    for index in 0..header.field_count {
+      address = bytes.load_le64(word_size * (1 + Int(index)))
+      waiting.push(Reference { slot: :field(original, index), address })
     }
   }
 

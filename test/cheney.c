@@ -9,7 +9,9 @@
 
 struct preamble { char magic[8]; uint64_t base; uint32_t size, roots, free_ranges, padding_ranges; };
 struct range { uint32_t start, size; };
+#pragma pack(1)  // The mistake "no-rounding" leaves objects unaligned.
 struct object { uint8_t signature, mark; uint16_t fields; uint32_t data_size; uint64_t field[]; };
+#pragma pack()
 
 static const uint64_t new_base = 0x200000000;
 static const char *mistake = "";
@@ -24,7 +26,8 @@ static void require(int condition, const char *what) {
 }
 
 static size_t size_of(const struct object *object) {
-  return 8 + 8 * (size_t)object->fields + ((size_t)object->data_size + 7) / 8 * 8;
+  size_t size = 8 + 8 * (size_t)object->fields + object->data_size;
+  return makes("no-rounding") ? size : (size + 7) / 8 * 8;
 }
 
 static uint64_t forward(uint64_t address) {

@@ -46,6 +46,11 @@ expect("FAIL: live bytes given away", image([BASE], chain), image([BASE], chain,
 changed = image(roots, huge[:-1] + b"x", [(0, 1)])
 expect(r"FAIL: lost object \(freed while live\), bytes with no owner", image(roots, huge), changed)
 
+# Every root leads to one huge misaligned object, and then each to a small one of its own.
+expect("FAIL: misaligned object", image(roots, huge), image([BASE + 1] * MANY, b"?" + huge))
+skewed = image([root + 1 for root in each], b"?" + mixture)
+expect("FAIL: misaligned object", image(each, mixture), skewed)
+
 
 # There's a finding at every object of a chain that turns at every step.
 def zigzag(mark):

@@ -32,6 +32,7 @@ expect_mistake short-copy 'changed data'
 expect_mistake leave-marks 'mark left set'
 expect_mistake lose-a-word 'bytes with no owner'
 expect_mistake free-a-word 'live bytes given away'
+expect_mistake no-rounding 'misaligned object'
 
 ./cheney before after
 expect_verdict 0 'PASS: 67 of 100 objects survived, .*' --order breadth-first
