@@ -1,13 +1,10 @@
 # Notes
 
 ## Open questions
-- **How much padding is fair?** SPEC.md accepts any declared padding, so a collector that calls all of its garbage padding passes. The verdict prints the padding's size, for the marker to see. Should an exercise be able to limit it?
-- **May the returned heap be another size?** SPEC.md only accounts for the bytes that come back, so any size passes. That suits a collector that grows or shrinks its heap, but one that cuts off its free space passes too. Should an exercise be able to require the old size?
-- **What is a path to garbage?** By definition, no root leads to it. Its path starts at the head of its dead structure, which may be any object on a cycle that no other garbage leads to, or at the live data that holds its old address.
-- **Which orders can an exercise require?** SPEC.md names none. There are four: unmoved, sliding, breadth-first and depth-first. None of them forbids gaps between the survivors.
+None.
 
 ## Rules that must always hold
-1. A correct collection passes, whatever addresses it chose, unless the exercise requires an order.
+1. A collection passes if, and only if, it's correct and meets every requirement that was asked for: the same size, a limit on padding, an order. With none, any addresses, size and padding will do.
 2. A collection that changes what the roots lead to, in data or in references, fails.
 3. Objects are paired one to one, so duplicating or merging them always fails.
 4. A heap passes only if each of its bytes is live, free or declared padding, exactly once.
@@ -15,13 +12,17 @@
 6. No image, however damaged, crashes the judge or takes it much more than linear time.
 7. Every generated heap is a valid exercise, and the same options give the same heap.
 8. A collector whose only mistake is to put objects at unaligned addresses is told so, and is never told that it lost one.
+9. How padding is cut into ranges, or the order in which they're listed, never changes a verdict.
 
 ## Other rules
 - An exercise has to be sound throughout: every byte has one owner, nothing is marked, and even garbage has no stray references.
 - A range of size 0 declares nothing. One that runs past the heap's end makes the file malformed, so nothing else is diagnosed.
 - If the number of roots changed, nothing else is diagnosed, not even a misaligned object.
 - A misaligned object is reported once, at the nearest reference that shows it, nearest first. Only its header has to be inside the heap.
-- The order is only judged once the collection is otherwise correct.
+- Requirements are only judged once the collection is otherwise correct. Just the first that's broken is reported: the size, then the padding, then the order.
+- A limit on padding applies to each stretch of touching ranges, and not to the total. Stretches that are too long are reported in address order.
+- No order forbids gaps between the survivors.
+- The head of a dead structure may be any object on a cycle that no other garbage leads to.
 - A reference that still holds its old address is stale if its object survived, and a lost object if it didn't.
 - Changed data counts as forwarded only if its first changed word now leads to the copy of the object that it led to before.
 - If some twins are missing, those that a broken reference should lead to are taken to be the lost ones.
