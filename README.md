@@ -38,6 +38,7 @@ Build it with `stet build -o heapjudge`. test/cheney.c is a copying collector th
 | `full` | everything is live, and no byte is free |
 
 `check BEFORE AFTER` exits with 0 for a pass and 1 for a failure, which includes an AFTER that isn't an image. It exits with 2 if there's no verdict, because of a wrong option, a file that can't be read, an unsound BEFORE or a report that can't be written. Any other code, as for a closed pipe or a heap that's too large for memory, isn't a verdict either.
+- `--same-size` fails a returned heap that's smaller or larger than the one from before. Its base may differ.
 - `--order` requires the survivors to be `unmoved`, in their old address order (`sliding`), in `breadth-first` order, or in `depth-first` preorder. Roots and fields are taken from first to last.
 - `--all` lists every finding, and not just three of each kind.
 - `--full-paths` never leaves out the start of a path.

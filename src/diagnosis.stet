@@ -1,11 +1,10 @@
 // Explains a collection that has already failed. Nothing here can change the verdict.
 import ./alignment
 import ./coverage { Flaw }
-import ./finding { Fault, Finding }
+import ./finding { Fault, Finding, Subject }
 import ./garbage
 import ./heap { Heap, Id }
 import ./image { word_size }
-import ./order { Misplaced }
 import ./pairing { Pairing }
 import ./paths { Paths }
 import ./recovery
@@ -21,13 +20,15 @@ pub data Diagnosis {
   garbage_paths: Paths? = none,
 }
 
-pub fn of_order(
+// For a correct collection that breaks a requirement, where there's nothing to guess.
+pub fn of_requirement(
   before: Heap,
   take after: Heap,
   take pairing: Pairing,
-  misplaced: [Misplaced],
+  fault: Fault,
+  subjects: [Subject],
 ) -> Diagnosis {
-  findings = misplaced.map(each => Finding { fault: :misordered, subject: :position(each) })
+  findings = subjects.map(subject => Finding { fault, subject })
   Diagnosis { after, findings, pairing, paths: Paths.from_roots(before) }
 }
 

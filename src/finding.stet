@@ -27,6 +27,7 @@ pub table Fault    | title: Str                        | mistake: Str {
   dead_cycle       | "leftover garbage (cycles)"       | "All of it is on or behind a cycle, which counting references can't free."
   pinned           | "leftover garbage (held by data)" | "Data that looks like an address was traced. Only the words that the header counts are references."
   spare_copy       | "spare copy"                      | "A live object was copied twice, or its old place wasn't declared free."
+  size_changed     | "heap changed size"               | "Free space was cut off, or the heap was grown. Return as many bytes as there were."
   misordered       | "wrong order"                     | "The collection is otherwise correct, but it places objects in another order than the exercise's."
 }
 
@@ -41,6 +42,7 @@ pub type Subject =
   | contents(Id)
   | mark(Id)
   | space(Flaw)
+  | heap_size
   | position(Misplaced)
 
 pub data Finding { fault: Fault, subject: Subject }

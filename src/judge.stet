@@ -51,11 +51,17 @@ pub fn check_exercise(before: Heap) fails Unfit {
   }
 }
 
+// What an exercise asks for, beyond a correct collection.
+pub data Requirements { same_size: Bool = false, order: Order? = none }
+
+// The cases after `incorrect` are for a correct collection, and give the first requirement that it
+// breaks.
 pub type Verdict =
   | correct(Pairing)
   | roots_changed
   | incorrect(Walk)
-  | misordered(Order, Pairing, List<Misplaced>)  // It would be correct if no order were required.
+  | size_changed(Pairing)
+  | misordered(Order, Pairing, List<Misplaced>)
 
 // What SPEC.md asks of a collection, if this pairing says where each object went.
 pub spec fn is_collection(before: Heap, after: Heap, pairing: Pairing) -> Bool {
@@ -69,12 +75,26 @@ pub spec fn is_collection(before: Heap, after: Heap, pairing: Pairing) -> Bool {
     and layout.is_tiled_by(after.image, heap.offsets_of(after.objects))
 }
 
-pub spec fn is_solution(before: Heap, after: Heap, pairing: Pairing, required: Order?) -> Bool {
+pub spec fn is_solution(
+  before: Heap,
+  after: Heap,
+  pairing: Pairing,
+  required: Requirements,
+) -> Bool {
   is_collection(before, after, pairing)
-    and if required is some(rule) { order.is_in_order(before, after, pairing, rule) } else { true }
+    and meets_size(before, after, required)
+    and if required.order is some(rule) {
+      order.is_in_order(before, after, pairing, rule)
+    } else {
+      true
+    }
 }
 
-pub fn decide(before: Heap, after: Heap, required: Order? = none) -> Verdict {
+pub spec fn meets_size(before: Heap, after: Heap, required: Requirements) -> Bool {
+  not required.same_size or after.image.bytes.size == before.image.bytes.size
+}
+
+pub fn decide(before: Heap, after: Heap, required: Requirements = Requirements {}) -> Verdict {
   // A verdict never goes by the objects that a diagnosis guessed at.
   proved require heap.is_scanned(before) and heap.is_scanned(after)
 
@@ -90,10 +110,14 @@ pub fn decide(before: Heap, after: Heap, required: Order? = none) -> Verdict {
   claim never panics
   claim terminates
 
+  claim if result is :size_changed(pairing) {
+    is_collection(before, after, pairing) and not meets_size(before, after, required)
+  }
+
   // A student who is told that only the order is wrong can believe it.
   claim if result is :misordered(rule, pairing, _) {
-    required == rule
-      and is_collection(before, after, pairing)
+    required.order == rule
+      and is_solution(before, after, pairing, Requirements { ..required, order: none })
       and not order.is_in_order(before, after, pairing, rule)
   }
 
@@ -106,7 +130,11 @@ pub fn decide(before: Heap, after: Heap, required: Order? = none) -> Verdict {
     and not walked.pairing.backward.has(none)
   if not is_correct { return :incorrect(walked) }
 
-  if required is some(rule) {
+  if required.same_size and after.image.bytes.size != before.image.bytes.size {
+    return :size_changed(walked.pairing)
+  }
+
+  if required.order is some(rule) {
     prove every right: Pairing {
       if is_solution(before, after, right, required) {
         order.is_in_order(before, after, walked.pairing, rule)

@@ -5,7 +5,7 @@ import system
 import ./generate
 import ./heap { Heap }
 import ./image
-import ./judge
+import ./judge { Requirements }
 import ./layout
 import ./listing
 import ./order { Order }
@@ -24,6 +24,7 @@ data Recipe {
 }
 
 data CheckOptions {
+  same_size: Bool,   // require the heap to keep its size
   order: Order?,     // require the survivors to be in this order
   all: Bool,         // list every finding, and not just the first three of each kind
   full_paths: Bool,  // never leave out the start of a long path
@@ -105,9 +106,10 @@ fn read_exercise(file: cli.File) -> Heap {
 }
 
 fn check(before_file: cli.File, after_file: cli.File, options: CheckOptions) -> u8 {
-  // It judges the two files, the right way round, by the order that was asked for.
+  // It judges the two files, the right way round, by the requirements that were asked for.
   claim before judge.decide(was, now, required) {
-    required == options.order
+    required.same_size == options.same_size
+      and required.order == options.order
       and (any read_exercise(file) returned found {
         identical(file, before_file) and identical(found, was)
       })
@@ -137,7 +139,8 @@ fn check(before_file: cli.File, after_file: cli.File, options: CheckOptions) -> 
   if options.all { detail.findings_per_fault = none }
   if options.full_paths { detail.runs_per_path = none }
 
-  verdict = judge.decide(before, after, options.order)
+  requirements = Requirements { same_size: options.same_size, order: options.order }
+  verdict = judge.decide(before, after, requirements)
   exit_code = if verdict is :correct(_) { 0 } else { exit_failed }
   report.write(before, after, verdict, detail, line => Console.print(line))
   exit_code

@@ -105,3 +105,41 @@ test "a collector that doesn't round sizes up is told that an object is misalign
     expect run_command("check before after") == misaligned("roots[0].0 at 0x201b")
   })
 }
+
+fn size_changed(finding: Str) -> CommandResult {
+  failure(
+    "heap changed size",
+    "Free space was cut off, or the heap was grown. Return as many bytes as there were.",
+    [finding],
+  )
+}
+
+const padded_exercise = "two one | pad:8 one dead=dead_data two"
+
+test "--same-size fails a heap that shrank or grew, but not one that moved" with scenarios {
+  with_tool(() => {
+    write_image("before", sketch(0x1000, padded_exercise))
+    write_image("same", sketch(0x2000, "two one | free:8 two one free:24"))
+    write_image("smaller", sketch(0x2000, "two one | pad:8 two one"))
+    write_image("larger", sketch(0x2000, "two one | two one free:33"))
+    expect run_command("check before same --same-size") == CommandResult {
+      stdout: "PASS: 2 of 3 objects survived, leaving 32 bytes live, 32 free and 0 of padding\n",
+    }
+
+    expect run_command("check before smaller --same-size --order sliding")
+      == size_changed("it had 64 bytes, and now has 40")
+    expect run_command("check before larger --same-size")
+      == size_changed("it had 64 bytes, and now has 65")
+    expect run_command("check before smaller").exit_code == 0
+    expect run_command("check before larger").exit_code == 0
+  })
+}
+
+test "the size isn't judged unless the collection is correct" with scenarios {
+  heap = "a - hello hello | free:8 a=abc>hello hello"
+  with_tool(() => {
+    write_image("before", sketch(0x1000, heap))
+    write_image("after", sketch(0x2000, heap, rounding: 1))
+    expect run_command("check before after --same-size") == misaligned("roots[2] at 0x201b")
+  })
+}

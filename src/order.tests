@@ -2,13 +2,13 @@ import ./collector { Layout }
 import ./exercise { Exercise }
 import ./generate { Shape }
 import ./image { Image }
-import ./judge
+import ./judge { Requirements }
 import ./sketch { sketch }
 
 fn orders_met(base: u64, blocks: Str) -> List<Order> {
   before = Heap(sketch(0x1000, "a d | d c b>c a>b,d"))
   after = Heap(sketch(base, "a d | {blocks}"))
-  Order.all.filter(order => judge.decide(before, after, order) is :correct(_))
+  Order.all.filter(order => judge.decide(before, after, Requirements { order }) is :correct(_))
 }
 
 test "each order, worked by hand" {
@@ -45,6 +45,6 @@ fn expect_order_verdict(before: Image, layout: Layout, order: Order, seed: u64) 
     collector.survivors(before, layout, seed) == collector.survivors(before, wanted, seed)
   }
 
-  verdict = judge.decide(Heap(before), Heap(after), order)
+  verdict = judge.decide(Heap(before), Heap(after), Requirements { order })
   expect if is_in_order { verdict is :correct(_) } else { verdict is :misordered(_, _, _) }
 }

@@ -1,7 +1,7 @@
 // Puts a verdict into words.
 import ./coverage { Block, Flaw, Owner }
 import ./diagnosis { Diagnosis }
-import ./finding { Fault, Finding }
+import ./finding { Fault, Finding, Subject }
 import ./heap { Heap, Id, Slot }
 import ./image { Range, hex }
 import ./judge { Verdict }
@@ -27,8 +27,13 @@ pub fn write<E>(
       found = diagnosis.of_walk(before, after, walked)
       Case { before, diagnosis: found, detail }.write(print)
     }
+    :size_changed(pairing) => {
+      found = diagnosis.of_requirement(before, after, pairing, :size_changed, [:heap_size])
+      Case { before, diagnosis: found, detail }.write(print)
+    }
     :misordered(order, pairing, misplaced) => {
-      found = diagnosis.of_order(before, after, pairing, misplaced)
+      subjects = misplaced.map(each => Subject.position(each))
+      found = diagnosis.of_requirement(before, after, pairing, :misordered, subjects)
       Case { before, diagnosis: found, detail }.write(print)
       print("\nIn this exercise, {order.rule}.")
     }
@@ -106,6 +111,10 @@ fn Case.finding_text(self, finding: Finding) -> Text {
     :contents(id) => "{@located(id)}: {@change_text(id)}"
     :mark(id) => @located(id)
     :space(flaw) => @flaw_text(flaw)
+    :heap_size => {
+      had = @before.image.bytes.size.with_noun("byte")
+      "it had {had}, and now has {@after().image.bytes.size.with_commas()}"
+    }
     :position(:moved(id)) => "{@located(id)} was at {hex(@before.address_of(id))}"
     :position(:early(id, other)) => "{@located(id)} should come after {@located(other)}"
   }

@@ -15,7 +15,8 @@ fn report_on(
   was = Heap(before)
   now = Heap(after)
   var text = ""
-  write(was, now, judge.decide(was, now, order), detail, line => text.add("{line}\n"))
+  verdict = judge.decide(was, now, judge.Requirements { order })
+  write(was, now, verdict, detail, line => text.add("{line}\n"))
   text
 }
 
