@@ -4,10 +4,10 @@
 // the next object's header, and one that's too short uncovers old bytes that may look like a
 // header. The references are better evidence. These are guesses, so they're only used to explain a
 // failure.
-import ./coverage { Block }
 import ./heap { Heap, Id, Slot }
 import ./image { Range, word_size }
 import ./recovery { take_one }
+import ./stretches
 import ./walk { Walk }
 
 // A root or a field from before the collection, and the address that it holds now.
@@ -20,7 +20,7 @@ pub data Survey {
 
 // `live` has the objects from before that the roots lead to.
 pub fn Survey.new(before: Heap, after: Heap, live: [Id], walked: Walk) -> Survey {
-  declared = Declared(after.blocks)
+  declared = Declared { runs: stretches.of(after.image.free + after.image.padding) }
   trail = follow_broken_references(before, after, walked, declared)
   Survey { offsets: objects(before, after, live, declared, trail), unaligned: trail.unaligned }
 }
@@ -131,20 +131,6 @@ fn first_come(candidates: [Range], heap_size: Size) -> List<u32> {
 
 // The bytes that are free or padding, as runs in address order, with other bytes between them.
 type Declared { runs: List<Range> }
-
-fn Declared.new(blocks: [Block]) -> Declared {
-  var runs = List<Range>()
-  for block in blocks {
-    if block.owner is :object { continue }
-    if edit runs.last() is some(run) and block.range.start <= run.end() {
-      run.size = u32(max(run.end(), block.range.end()) - run.start)
-    } else {
-      runs.push(block.range)
-    }
-  }
-
-  Declared { runs }
-}
 
 fn Declared.touches(self, range: Range) -> Bool {
   @first_ending_after(range.start) is some(run) and run.start < range.end()
