@@ -39,9 +39,12 @@ Build it with `stet build -o heapjudge`. test/cheney.c is a copying collector th
 
 `check BEFORE AFTER` exits with 0 for a pass and 1 for a failure, which includes an AFTER that isn't an image. It exits with 2 if there's no verdict, because of a wrong option, a file that can't be read, an unsound BEFORE or a report that can't be written. Any other code, as for a closed pipe or a heap that's too large for memory, isn't a verdict either.
 - `--same-size` fails a returned heap that's smaller or larger than the one from before. Its base may differ.
+- `--max-padding N` fails each stretch of declared padding that's longer than N bytes, where N is from 0 to 4294967295. Padding ranges that touch are one stretch. Padding that the exercise already had counts, but the bytes that round up an object's data don't. `--max-padding 8` lets a collector keep a generated heap's own padding.
 - `--order` requires the survivors to be `unmoved`, in their old address order (`sliding`), in `breadth-first` order, or in `depth-first` preorder. Roots and fields are taken from first to last.
 - `--all` lists every finding, and not just three of each kind.
 - `--full-paths` never leaves out the start of a path.
+
+The size, the padding and the order are only judged once the collection is otherwise correct, and just the first of them that's wrong is reported.
 
 An object is misaligned if a root or a survivor's field that should lead to it holds an address that isn't a multiple of 8, and its header is there, with any mark. If any object is misaligned, nothing else is diagnosed, and misaligned objects behind it may not be listed.
 
@@ -72,7 +75,7 @@ Numbers are little-endian.
 
 An object starts at a multiple of 8. It has an 8-byte header, a u64 for each reference, and then its data, padded to a multiple of 8. The header is the byte 0xB1, a mark byte, a u16 count of references and a u32 count of data bytes. The collector may use the mark, but has to leave it 0. A root or a reference is 0 for null, or the address of a header.
 
-The returned heap may have any base and size, and has to have the same roots in the same order. Ranges may be in any order, and of any size and alignment. The judge ignores what's in them, and in the padding after an object's data.
+The returned heap may have any base, and any size unless `--same-size` is given. It has to have the same roots in the same order. Ranges may be in any order, and of any size and alignment. The judge ignores what's in them, and in the padding after an object's data.
 
 ## What's proved, and what's tested
 

@@ -1,6 +1,7 @@
 // What can be wrong with a collection, and the mistake that most likely caused it.
 import ./coverage { Flaw }
 import ./heap { Id, Slot }
+import ./image { Range }
 import ./order { Misplaced }
 import ./survey { Reference }
 
@@ -28,6 +29,7 @@ pub table Fault    | title: Str                        | mistake: Str {
   pinned           | "leftover garbage (held by data)" | "Data that looks like an address was traced. Only the words that the header counts are references."
   spare_copy       | "spare copy"                      | "A live object was copied twice, or its old place wasn't declared free."
   size_changed     | "heap changed size"               | "Free space was cut off, or the heap was grown. Return as many bytes as there were."
+  overpadded       | "too much padding"                | "Space that could be used again was declared as padding. Declare it free."
   misordered       | "wrong order"                     | "The collection is otherwise correct, but it places objects in another order than the exercise's."
 }
 
@@ -43,6 +45,7 @@ pub type Subject =
   | mark(Id)
   | space(Flaw)
   | heap_size
+  | padding(Range)
   | position(Misplaced)
 
 pub data Finding { fault: Fault, subject: Subject }

@@ -1,7 +1,9 @@
 // Decides whether a collection was correct.
 import ./heap { Heap }
+import ./image { Range }
 import ./layout
 import ./order { Misplaced, Order }
+import ./padding
 import ./pairing { Pairing }
 import ./walk { Walk }
 
@@ -52,7 +54,7 @@ pub fn check_exercise(before: Heap) fails Unfit {
 }
 
 // What an exercise asks for, beyond a correct collection.
-pub data Requirements { same_size: Bool = false, order: Order? = none }
+pub data Requirements { same_size: Bool = false, max_padding: u32? = none, order: Order? = none }
 
 // The cases after `incorrect` are for a correct collection, and give the first requirement that it
 // breaks.
@@ -61,6 +63,7 @@ pub type Verdict =
   | roots_changed
   | incorrect(Walk)
   | size_changed(Pairing)
+  | overpadded(Pairing, stretches: List<Range>)
   | misordered(Order, Pairing, List<Misplaced>)
 
 // What SPEC.md asks of a collection, if this pairing says where each object went.
@@ -83,6 +86,7 @@ pub spec fn is_solution(
 ) -> Bool {
   is_collection(before, after, pairing)
     and meets_size(before, after, required)
+    and meets_padding(after, required)
     and if required.order is some(rule) {
       order.is_in_order(before, after, pairing, rule)
     } else {
@@ -92,6 +96,10 @@ pub spec fn is_solution(
 
 pub spec fn meets_size(before: Heap, after: Heap, required: Requirements) -> Bool {
   not required.same_size or after.image.bytes.size == before.image.bytes.size
+}
+
+pub spec fn meets_padding(after: Heap, required: Requirements) -> Bool {
+  if required.max_padding is some(limit) { not padding.exceeds(after.image, limit) } else { true }
 }
 
 pub fn decide(before: Heap, after: Heap, required: Requirements = Requirements {}) -> Verdict {
@@ -110,8 +118,15 @@ pub fn decide(before: Heap, after: Heap, required: Requirements = Requirements {
   claim never panics
   claim terminates
 
+  // Just the first requirement that's broken is reported, and only of a correct collection.
   claim if result is :size_changed(pairing) {
     is_collection(before, after, pairing) and not meets_size(before, after, required)
+  }
+
+  claim if result is :overpadded(pairing, _) {
+    is_collection(before, after, pairing)
+      and meets_size(before, after, required)
+      and not meets_padding(after, required)
   }
 
   // A student who is told that only the order is wrong can believe it.
@@ -132,6 +147,11 @@ pub fn decide(before: Heap, after: Heap, required: Requirements = Requirements {
 
   if required.same_size and after.image.bytes.size != before.image.bytes.size {
     return :size_changed(walked.pairing)
+  }
+
+  if required.max_padding is some(limit) {
+    too_long = padding.too_long(after.image, limit)
+    if not too_long.is_empty() { return :overpadded(walked.pairing, too_long) }
   }
 
   if required.order is some(rule) {

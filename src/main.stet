@@ -24,10 +24,11 @@ data Recipe {
 }
 
 data CheckOptions {
-  same_size: Bool,   // require the heap to keep its size
-  order: Order?,     // require the survivors to be in this order
-  all: Bool,         // list every finding, and not just the first three of each kind
-  full_paths: Bool,  // never leave out the start of a long path
+  same_size: Bool,    // require the heap to keep its size
+  max_padding: u32?,  // allow no stretch of padding longer than N bytes
+  order: Order?,      // require the survivors to be in this order
+  all: Bool,          // list every finding, and not just the first three of each kind
+  full_paths: Bool,   // never leave out the start of a long path
 }
 
 Command is cli.Cli
@@ -109,6 +110,7 @@ fn check(before_file: cli.File, after_file: cli.File, options: CheckOptions) -> 
   // It judges the two files, the right way round, by the requirements that were asked for.
   claim before judge.decide(was, now, required) {
     required.same_size == options.same_size
+      and required.max_padding == options.max_padding
       and required.order == options.order
       and (any read_exercise(file) returned found {
         identical(file, before_file) and identical(found, was)
@@ -139,7 +141,12 @@ fn check(before_file: cli.File, after_file: cli.File, options: CheckOptions) -> 
   if options.all { detail.findings_per_fault = none }
   if options.full_paths { detail.runs_per_path = none }
 
-  requirements = Requirements { same_size: options.same_size, order: options.order }
+  requirements = Requirements {
+    same_size: options.same_size,
+    max_padding: options.max_padding,
+    order: options.order,
+  }
+
   verdict = judge.decide(before, after, requirements)
   exit_code = if verdict is :correct(_) { 0 } else { exit_failed }
   report.write(before, after, verdict, detail, line => Console.print(line))

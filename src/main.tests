@@ -122,11 +122,11 @@ test "--same-size fails a heap that shrank or grew, but not one that moved" with
     write_image("same", sketch(0x2000, "two one | free:8 two one free:24"))
     write_image("smaller", sketch(0x2000, "two one | pad:8 two one"))
     write_image("larger", sketch(0x2000, "two one | two one free:33"))
-    expect run_command("check before same --same-size") == CommandResult {
+    expect run_command("check before same --same-size --max-padding 0") == CommandResult {
       stdout: "PASS: 2 of 3 objects survived, leaving 32 bytes live, 32 free and 0 of padding\n",
     }
 
-    expect run_command("check before smaller --same-size --order sliding")
+    expect run_command("check before smaller --same-size --max-padding 0 --order sliding")
       == size_changed("it had 64 bytes, and now has 40")
     expect run_command("check before larger --same-size")
       == size_changed("it had 64 bytes, and now has 65")
@@ -141,5 +141,49 @@ test "the size isn't judged unless the collection is correct" with scenarios {
     write_image("before", sketch(0x1000, heap))
     write_image("after", sketch(0x2000, heap, rounding: 1))
     expect run_command("check before after --same-size") == misaligned("roots[2] at 0x201b")
+  })
+}
+
+fn too_much_padding(findings: [Str]) -> CommandResult {
+  failure(
+    "too much padding",
+    "Space that could be used again was declared as padding. Declare it free.",
+    findings,
+  )
+}
+
+test "--max-padding fails each longer stretch, before the order is judged" with scenarios {
+  before = sketch(0x1000, padded_exercise)
+  ranges: List<(u32, u32)> = [(32, 16), (0, 8), (40, 0), (24, 8)]
+  padding = ranges.map(((start, size)) => image.Range { start, size })
+  with_tool(() => {
+    write_image("before", before)
+    write_image("after", image.Image { ..before, padding })
+    expect run_command("check before after --max-padding 23")
+      == too_much_padding(["24 bytes at 0x1018"])
+    expect run_command("check before after --max-padding 0 --order breadth-first")
+      == too_much_padding(["8 bytes at 0x1000", "24 bytes at 0x1018"])
+    for options in [
+      "--max-padding 24 --same-size --order unmoved",
+      "--max-padding 4294967295",
+      "",
+    ] {
+      expect run_command("check before after {options}") == CommandResult {
+        stdout: "PASS: 2 of 3 objects survived, leaving 32 bytes live, 0 free and 32 of padding\n",
+      }
+    }
+
+    // Leaving garbage is incorrect, so the padding isn't judged.
+    expect run_command("check before before --max-padding 0") == run_command("check before before")
+  })
+}
+
+test "a limit on padding that isn't from 0 to 4294967295 is a wrong option" with scenarios {
+  with_tool(() => {
+    for limit in ["4294967296", "-1", "8.5", "many", ""] {
+      refused = run_command("check junk junk --max-padding {limit}")
+      expect refused.exit_code == 2 and refused.stdout == ""
+      expect refused.stderr.contains("max-padding")
+    }
   })
 }

@@ -31,6 +31,11 @@ pub fn write<E>(
       found = diagnosis.of_requirement(before, after, pairing, :size_changed, [:heap_size])
       Case { before, diagnosis: found, detail }.write(print)
     }
+    :overpadded(pairing, stretches) => {
+      subjects = stretches.map(each => Subject.padding(each))
+      found = diagnosis.of_requirement(before, after, pairing, :overpadded, subjects)
+      Case { before, diagnosis: found, detail }.write(print)
+    }
     :misordered(order, pairing, misplaced) => {
       subjects = misplaced.map(each => Subject.position(each))
       found = diagnosis.of_requirement(before, after, pairing, :misordered, subjects)
@@ -115,6 +120,7 @@ fn Case.finding_text(self, finding: Finding) -> Text {
       had = @before.image.bytes.size.with_noun("byte")
       "it had {had}, and now has {@after().image.bytes.size.with_commas()}"
     }
+    :padding(stretch) => @range_text(stretch)
     :position(:moved(id)) => "{@located(id)} was at {hex(@before.address_of(id))}"
     :position(:early(id, other)) => "{@located(id)} should come after {@located(other)}"
   }

@@ -5,7 +5,7 @@ pub spec fn covers(ranges: [Range], byte: Int) -> Bool {
   any range in ranges { range.start <= byte < range.start + range.size }
 }
 
-spec fn are_apart(ranges: [Range]) -> Bool {
+pub spec fn are_apart(ranges: [Range]) -> Bool {
   every j in 0..ranges.size {
     every i in 0..j { ranges[i].end() < ranges[j].start }
   }
@@ -34,6 +34,16 @@ pub fn of(take ranges: List<Range>) -> List<Range> {
   }
 
   stretches
+}
+
+// Bytes in a row can't be shared among stretches, since the byte after each is in none.
+pub proof fn one_holds(stretches: [Range], run: Range) {
+  require are_apart(stretches), run.size > 0
+  require every byte in Int(run.start)..run.end() { covers(stretches, byte) }
+  claim any stretch in stretches { stretch.size >= run.size }
+
+  prove covers(stretches, run.start)
+  prove every stretch in stretches { not covers(stretches, stretch.end()) }
 }
 
 test "ranges are joined in any order, and empty ones join nothing" {
