@@ -108,6 +108,24 @@ fn add_space(edit image: Image, size: Int, is_free: Bool) {
   image.bytes.grow_by(size, 0)
 }
 
+// Declares the same bytes as padding, in other ranges and another order. Some ranges are empty.
+pub fn recut(image: Image, seed: u64) -> Image {
+  var padding = List<Range>(), rng = random.new(seed)
+  for range in image.padding {
+    var at = Int(range.start)
+    while at < range.end() {
+      size = rng.below(range.end() - at + 1)
+      padding.push(Range { start: u32(at), size: u32(size) })
+      at += size
+    }
+
+    padding.push(Range { start: u32(rng.below(image.bytes.size + 1)), size: 0 })
+  }
+
+  rng.shuffle(edit padding)
+  Image { ..image, padding }
+}
+
 // Returns the image with one object's data set to `contents`, repeated or cut to fit.
 pub fn overwritten(take image: Image, address: u64, contents: [u8]) -> Image {
   start = Int(address - image.base) + 8 + 8 * plain.field_count(image, address)

@@ -110,6 +110,42 @@ test "on any exercise, the verdict is the plain judge's" (
   }
 }
 
+test "the first broken requirement decides the verdict, however the padding is cut" (
+  drawn: Exercise,
+  layout: Layout,
+  damages: FewDamages,
+  same_size: Bool,
+  limit: u8?,
+  is_unmoved: Bool,
+) {
+  before = drawn.image()
+  max_padding = limit.map(bytes => u32(bytes % 40))
+  required = Requirements {
+    same_size,
+    max_padding,
+    order: if is_unmoved { :unmoved } else { none },
+  }
+
+  correct = collector.collect(before, layout, drawn.seed)
+  all_padding = Image { ..correct, free: [], padding: correct.free + correct.padding }
+  for after in [correct, all_padding, collector.damaged(before, correct, damages)] {
+    for returned in [after, collector.recut(after, drawn.seed)] {
+      verdict = decide(Heap(before), Heap(returned), required)
+      if not plain.passes(before, after) {
+        expect verdict is :incorrect(_) | :roots_changed
+      } else if same_size and after.bytes.size != before.bytes.size {
+        expect verdict is :size_changed(_)
+      } else if max_padding is some(bytes) and not plain.long_padding(after, bytes).is_empty() {
+        expect verdict is :overpadded(_, _)
+      } else if is_unmoved and collector.breadth_first(before) != collector.breadth_first(after) {
+        expect verdict is :misordered(_, _, _)
+      } else {
+        expect verdict is :correct(_)
+      }
+    }
+  }
+}
+
 test "a damaged exercise is accepted just if the plain judge accepts it" (
   drawn: Exercise,
   damages: FewDamages,

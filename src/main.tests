@@ -187,3 +187,15 @@ test "a limit on padding that isn't from 0 to 4294967295 is a wrong option" with
     }
   })
 }
+
+test "just three stretches or misaligned objects are listed, unless --all is given" with scenarios {
+  with_tool(() => {
+    write_image("before", sketch(8, "a b c d | a b c d"))
+    write_image("padded", sketch(8, "a b c d | a pad:8 b pad:8 c pad:8 d pad:8"))
+    write_image("packed", sketch(8, "a b c d | free:1 a b c d", rounding: 1))
+    for after in ["padded", "packed"] {
+      expect run_command("check before {after} --max-padding 7").stdout.count("  - ") == 3
+      expect run_command("check before {after} --max-padding 7 --all").stdout.count("  - ") == 4
+    }
+  })
+}

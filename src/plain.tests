@@ -66,6 +66,21 @@ fn owner_counts(image: Image, objects: [u64]) -> List<Int> {
   owners
 }
 
+// Returns the address and the size of each stretch of padding that's longer than the limit.
+pub fn long_padding(image: Image, limit: Int) -> List<(u64, Int)> {
+  var found = List<(u64, Int)>(), size = 0
+  for byte in 0..=image.bytes.size {
+    if image.padding.any(range => range.start <= byte < range.start + range.size) {
+      size += 1
+    } else {
+      if size > limit { found.push((image.base + u64(byte - size), size)) }
+      size = 0
+    }
+  }
+
+  found
+}
+
 pub fn is_exercise(image: Image) -> Bool {
   // The first byte that has no owner yet has to start an object.
   var objects = List<u64>()

@@ -37,6 +37,11 @@ expect("FAIL: wrong reference", image(roots, headers), image(inside, headers))
 # The whole heap is freed over and over.
 expect("FAIL: bytes declared twice", image([], b""), image([], bytes(size), [(0, size)] * MANY))
 
+# One stretch of padding is declared a byte at a time, from its end.
+crumbs = image([], bytes(MANY), padding=[(at, 1) for at in reversed(range(MANY))])
+expect("PASS: .*", crumbs, crumbs, ["--max-padding", str(MANY)])
+expect("FAIL: too much padding", crumbs, crumbs, ["--max-padding", str(MANY - 1)])
+
 # A range hides the header of each object in a chain, so each is only found from the one before it.
 chain = b"".join(header(1, 0) + words(BASE + 16 * (i + 1) % (16 * MANY)) for i in range(MANY))
 hiding = [(16 * i, 1) for i in range(MANY)]

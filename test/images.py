@@ -15,9 +15,10 @@ def header(fields, data_size, mark=0):
     return struct.pack("<BBHI", 0xB1, mark, fields, data_size)
 
 
-def image(roots, heap, free=(), base=BASE):
-    preamble = b"HEAPIMG1" + struct.pack("<QIIII", base, len(heap), len(roots), len(free), 0)
-    return preamble + words(*roots) + b"".join(struct.pack("<II", *r) for r in free) + heap
+def image(roots, heap, free=(), base=BASE, padding=()):
+    counts = struct.pack("<IIII", len(heap), len(roots), len(free), len(padding))
+    ranges = b"".join(struct.pack("<II", *r) for r in [*free, *padding])
+    return b"HEAPIMG1" + words(base) + counts + words(*roots) + ranges + heap
 
 
 def expect(pattern, before, after, options=("--all",)):
