@@ -83,9 +83,11 @@ The returned heap may have any base, and any size unless `--same-size` is given.
 - Each pair has the same data, and the survivor is unmarked.
 - The roots and the survivors' references are null where they were null, and otherwise lead to the partners of their old targets.
 - Each byte of the returned heap is in exactly one survivor, free range or padding range. So no garbage is left, outside what's declared free or padding.
+- With `--same-size`, the two heaps have the same size.
+- With `--max-padding N`, no more than N bytes in a row are declared as padding.
 - With `--order`, the survivors' addresses are in that order.
 
-A collection that fails for its order meets the other three. If `check` comes to a verdict, it's on what it read from the two files, with a sound exercise and the order that it was given. Its code is then 0 for a pass and 1 otherwise, unless the report can't be written.
+A collection that fails for its size, padding or order does break that rule, and meets all of those above it. Cutting the same padding into other ranges, or listing them in another order, never changes whether it passes. If `check` comes to a verdict, it's on what it read from the two files, with a sound exercise and the requirements that it was given. Its code is then 0 for a pass and 1 otherwise, unless the report can't be written.
 
 **Proved of reading an image.**
 - A file in the format above is decoded exactly, if its ranges end inside its heap and its heap ends below address 2^64. Any other is refused.
@@ -97,8 +99,9 @@ Decoding a file, finding its objects, checking the exercise and reaching the ver
 **Only tested.** Here, indexes and sums that aren't proved safe are checked at run time.
 - That those definitions say what's meant. Verdicts are compared with a slow, plain judge's, on correct and damaged collections of generated heaps and of small random graphs.
 - Getting a file into memory, which stops at the size that its preamble gives.
-- The command line, the generator, writing an image, `show`, and the words and numbers in a report.
+- The command line, the generator, writing an image, `show`, and the words and numbers in a report, including which stretches of padding it lists.
 - That every failure has a finding, that paths are shortest, and that a diagnosis doesn't crash.
+- That a collector whose only mistake is to misalign objects is told so, and nothing else.
 - The diagnoses. They're informed guesses, made after the verdict. One mistake can be named as another in these cases:
   - A bad reference lands on a twin of its object, or changed data becomes that of another changed object. This mostly happens to collectors that compact in place.
   - A collector makes several mistakes, and one hides the objects that would show another.

@@ -1,11 +1,13 @@
 // Decides whether a collection was correct.
 import ./heap { Heap }
-import ./image { Range }
+import ./image { Image, Range }
 import ./layout
 import ./order { Misplaced, Order }
 import ./padding
 import ./pairing { Pairing }
 import ./walk { Walk }
+
+part proofs/judge
 
 // The reason that a heap can't be the start of an exercise.
 pub table Unfit | message: Str {

@@ -9,6 +9,21 @@ pub proof fn copies_share_a_fingerprint(before: Heap, after: Heap, original: Id,
   }
 }
 
+// The declared ranges only decide where the objects are.
+pub proof fn same_graph(one: Heap, other: Heap) {
+  require one.image.base == other.image.base, one.image.roots == other.image.roots
+  require one.image.bytes == other.image.bytes, offsets_of(one.objects) == offsets_of(other.objects)
+  claim one.roots == other.roots
+  claim every id: Id {
+    if id < one.objects.size {
+      one.objects[id].offset == other.objects[id].offset
+        and one.objects[id].header == other.objects[id].header
+        and one.data_of(id) == other.data_of(id)
+        and one.fields_of(id) == other.fields_of(id)
+    }
+  }
+}
+
 // Whether these are objects that don't overlap, in address order.
 spec fn are_objects_in(image: Image, offsets: [u32]) -> Bool {
   (every at in offsets { layout.is_object(image, at) }) and every j in 0..offsets.size {
