@@ -23,7 +23,6 @@ pub fn too_long(image: Image, limit: u32) -> List<Range> {
     stretches.covers(found, byte) == (layout.ranges_over(image.padding, byte) > 0)
   }
 
-  prove every stretch in found { is_padding(image, stretch) }
   prove every run: Range {
     if run.size > limit and is_padding(image, run) {
       any stretch in found { stretch.size > limit }

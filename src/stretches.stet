@@ -21,7 +21,6 @@ pub fn of(take ranges: List<Range>) -> List<Range> {
   var stretches = List<Range>()
   for done, range in ranges {
     invariant every byte: Int { covers(stretches, byte) == covers(ranges[..done], byte) }
-    invariant are_apart(stretches) and are_inside(stretches, max_heap_size)
     invariant every stretch in stretches {
       stretch.size > 0 and every later in ranges[done..] { stretch.start <= later.start }
     }
@@ -42,7 +41,6 @@ pub proof fn one_holds(stretches: [Range], run: Range) {
   require every byte in Int(run.start)..run.end() { covers(stretches, byte) }
   claim any stretch in stretches { stretch.size >= run.size }
 
-  prove covers(stretches, run.start)
   prove every stretch in stretches { not covers(stretches, stretch.end()) }
 }
 

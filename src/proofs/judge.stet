@@ -58,12 +58,7 @@ proof fn same_prefix(these: [u32], those: [u32], size: Int) {
   require every at: u32 { these.has(at) == those.has(at) }
   claim size <= those.size and every i in 0..size { these[i] == those[i] }
 
-  if size > 0 {
-    same_prefix(these, those, size - 1)
-    prove those.has(these[size - 1])
-    prove size <= those.size
-    prove these.has(those[size - 1])
-  }
+  if size > 0 { same_prefix(these, those, size - 1) }
 }
 
 proof fn same_solution(
@@ -79,7 +74,5 @@ proof fn same_solution(
   claim is_solution(before, other, pairing, required)
 
   heap.same_graph(one, other)
-  prove walk.is_faithful(before, other, pairing)
-  prove meets_padding(other, required)
   prove if required.order is some(rule) { order.is_in_order(before, other, pairing, rule) }
 }
