@@ -34,9 +34,9 @@ static uint64_t forward(uint64_t address) {
   if (address == 0) return 0;
   struct object *old = (struct object *)(from + (address - old_base));
   uint64_t moved;
-  if (old->signature != 0xB1) {  // The header has been replaced by a forwarding address.
+  if (old->signature != 0xB1) {  // The header has been replaced by a forwarding address, doubled.
     memcpy(&moved, old, 8);
-    return makes("skip-seen") ? address : moved;
+    return makes("skip-seen") ? address : moved / 2;
   }
 
   size_t size = size_of(old);
@@ -46,7 +46,8 @@ static uint64_t forward(uint64_t address) {
   if (makes("leave-marks")) copy->mark = 1;
   moved = new_base + used;
   used += size;
-  if (!(makes("copy-leaves-again") && old->fields == 0)) memcpy(old, &moved, 8);
+  uint64_t doubled = 2 * moved;  // An unaligned address could be mistaken for a header.
+  if (!(makes("copy-leaves-again") && old->fields == 0)) memcpy(old, &doubled, 8);
   return moved;
 }
 
