@@ -466,6 +466,14 @@ test "a misaligned object is found behind one whose last word the heap cuts shor
     == ["FAIL: misaligned object", "roots[0].0 at 0x2007"]
 }
 
+test "an object that the heap cuts short is no evidence for anything but a misaligned one" {
+  before = sketch(0x1000, "a | a>b b")
+  after = Image { ..sketch(0x2000, "a | b a>b"), free: [Range { start: 0, size: 1 }] }
+  cut = Image { ..after, bytes: after.bytes[..each(17..40)] }
+  expect essentials(report_on(before, cut))[0]
+    == "FAIL: lost object (overwritten), bytes with no owner, lost object (behind another)"
+}
+
 test "an unaligned address is a misaligned object's only if all of its header is there" {
   before = sketch(0x1000, "a | a")
   after = sketch(0x2000, "a | pad:3 a")
