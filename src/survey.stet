@@ -21,8 +21,17 @@ pub data Survey {
 // `live` has the objects from before that the roots lead to.
 pub fn Survey.new(before: Heap, after: Heap, live: [Id], walked: Walk) -> Survey {
   declared = Declared { runs: stretches.of(after.image.free + after.image.padding) }
-  trail = follow_broken_references(before, after, walked, declared)
-  Survey { offsets: objects(before, after, live, declared, trail), unaligned: trail.unaligned }
+  heap_end = after.image.bytes.size
+  var trail = follow_broken_references(before, after, walked, declared, heap_end)
+  offsets = objects(before, after, live, declared, trail)
+
+  // If sizes weren't rounded up, the heap may end inside an aligned object's last word. That can't
+  // be one of the heap's objects, but it may be the only way to a misaligned one.
+  if heap_end % word_size != 0 {
+    trail = follow_broken_references(before, after, walked, declared, heap_end.round_up(word_size))
+  }
+
+  Survey { offsets, unaligned: trail.unaligned }
 }
 
 pub fn broken_references(after: Heap, walked: Walk) -> List<Reference> {
@@ -69,7 +78,13 @@ type Trail {
   unaligned: List<Reference> = [],
 }
 
-fn follow_broken_references(before: Heap, after: Heap, walked: Walk, declared: Declared) -> Trail {
+fn follow_broken_references(
+  before: Heap,
+  after: Heap,
+  walked: Walk,
+  declared: Declared,
+  heap_end: Int,
+) -> Trail {
   var trail = Trail {
     is_found: walked.pairing.forward.map(partner => partner is not none),
     is_referenced: walked.pairing.backward.map(partner => partner is not none),
@@ -91,21 +106,16 @@ fn follow_broken_references(before: Heap, after: Heap, walked: Walk, declared: D
     offset = heap.offset_of(after.image, reference.address) else continue
     bytes = after.image.bytes[offset..]
     header = before.objects[original].header
-    if not header.matches(bytes) or header.data_start() > bytes.size { continue }
-
-    // If sizes weren't rounded up, the heap may end before this object's last word does. Then it
-    // can't be one of the heap's objects, but its references still say where others are.
-    range = Range { start: u32(offset), size: u32(min(header.size(), bytes.size)) }
+    fits = offset + header.size() <= heap_end and header.data_start() <= bytes.size
+    if not fits or not header.matches(bytes) { continue }
 
     // An object that's all declared has been freed, however intact its bytes are.
+    range = Range { start: u32(offset), size: u32(min(header.size(), bytes.size)) }
     if declared.covers(range) or replace(edit is_compared[original], true) { continue }
     if not bytes[header.data_start()..].starts_with(before.data_of(original)) { continue }
 
-    if range.size == header.size() {
-      trail.is_found[original] = true
-      if scanned is :stray { trail.hidden.push(range) }
-    }
-
+    trail.is_found[original] = true
+    if scanned is :stray { trail.hidden.push(range) }
     for index in 0..header.field_count {
       address = bytes.load_le64(word_size * (1 + Int(index)))
       waiting.push(Reference { slot: :field(original, index), address })
