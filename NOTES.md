@@ -13,6 +13,8 @@ None.
 7. Every generated heap is a valid exercise, and the same options give the same heap.
 8. A collector whose only mistake is to put objects at unaligned addresses is told so, and is never told that it lost one.
 9. How padding is cut into ranges, or the order in which they're listed, never changes a verdict.
+10. An exam passes only if, in every round of every heap, the collector exited with 0 in time and wrote an image that `check` passes against the heap handed out.
+11. A collector that crashes, hangs, prints endlessly or damages its two files still gets a verdict.
 
 ## Other rules
 - An exercise has to be sound throughout: every byte has one owner, nothing is marked, and even garbage has no stray references.
@@ -30,3 +32,10 @@ None.
 - A live object that ranges cover completely has been freed. If they cover only part of it, even its header, they give live bytes away.
 - Leaked bytes that spell a whole object are reported as garbage or a spare copy. Any others have no owner.
 - Objects that only a broken reference leads to or has cut off aren't reported as garbage.
+- In an exam, a symbolic link isn't an ordinary file, wherever it leads. An AFTER that can't be read isn't kept.
+- When a collector ends, whatever is left of its process group is killed before AFTER is read. That isn't a mistake.
+- A collector that's paused, as by reading the terminal, times out.
+- A collector that can't be started gives no verdict, even in the middle of an exam. A script needs a `#!` line.
+- The `--` may be left out. Everything after the collector's name is its own, either way.
+- `--keep` creates its folder before the first heap, even if the exam then passes, and leaves files with other names alone.
+- An exam that's interrupted kills the collector, removes its working files and gives no verdict.
