@@ -129,7 +129,7 @@ fn check(before_file: cli.File, after_file: cli.File, options: CheckOptions) -> 
 
   // The collector wrote this one, so if it's malformed, that's a verdict.
   after = read_heap(after_file) catch image.Malformed(why) {
-    Console.print("FAIL: the returned file isn't a heap image: {why}")
+    Console.print(report.malformed_text(why))
     return exit_failed
   }
 

@@ -5,6 +5,7 @@ import ./finding { Fault, Finding, Subject }
 import ./heap { Heap, Id, Slot }
 import ./image { Range, hex }
 import ./judge { Verdict }
+import ./order { Order }
 import ./paths { Paths }
 
 // How much to print. None means that there's no limit.
@@ -13,6 +14,9 @@ pub data Detail { findings_per_fault: Int? = 3, runs_per_path: Int? = 24 }
 // Everything that a finding's words can refer to.
 type Case { before: read Heap, diagnosis: Diagnosis, detail: Detail }
 
+// A diagnosis is only put into words when it's written, since they can be far longer than it is.
+pub type Report = brief(Text) | diagnosed(Diagnosis, broken_order: Order?)
+
 pub fn write<E>(
   before: Heap,
   take after: Heap,
@@ -20,29 +24,51 @@ pub fn write<E>(
   detail: Detail,
   print: fn(Str) fails E,
 ) {
+  of_verdict(before, after, verdict).write(before, detail, print)
+}
+
+pub fn of_verdict(before: Heap, take after: Heap, take verdict: Verdict) -> Report {
   match take verdict {
-    :correct(_) => print(pass_text(before, after))
-    :roots_changed => print(roots_text(before.roots.size, after.roots.size))
-    :incorrect(walked) => {
-      found = diagnosis.of_walk(before, after, walked)
-      Case { before, diagnosis: found, detail }.write(print)
-    }
+    :correct(_) => :brief(pass_text(before, after))
+    :roots_changed => :brief(roots_text(before.roots.size, after.roots.size))
+    :incorrect(walked) => :diagnosed(diagnosis.of_walk(before, after, walked), none)
     :size_changed(pairing) => {
       found = diagnosis.of_requirement(before, after, pairing, :size_changed, [:heap_size])
-      Case { before, diagnosis: found, detail }.write(print)
+      :diagnosed(found, none)
     }
     :overpadded(pairing, stretches) => {
       subjects = stretches.map(each => Subject.padding(each))
       found = diagnosis.of_requirement(before, after, pairing, :overpadded, subjects)
-      Case { before, diagnosis: found, detail }.write(print)
+      :diagnosed(found, none)
     }
     :misordered(order, pairing, misplaced) => {
       subjects = misplaced.map(each => Subject.position(each))
       found = diagnosis.of_requirement(before, after, pairing, :misordered, subjects)
-      Case { before, diagnosis: found, detail }.write(print)
-      print("\nIn this exercise, {order.rule}.")
+      :diagnosed(found, order)
     }
   }
+}
+
+pub fn Report.write<E>(take self, before: Heap, detail: Detail, print: fn(Str) fails E) {
+  match take self {
+    :brief(text) => print(text)
+    :diagnosed(found, broken_order) => {
+      Case { before, diagnosis: found, detail }.write(print)
+      if broken_order is some(order) { print("\nIn this exercise, {order.rule}.") }
+    }
+  }
+}
+
+pub fn Report.first_fault(self) -> Fault? {
+  if self is :diagnosed(found, _) {
+    found.findings.min_by(finding => Int(finding.fault))?.fault
+  } else {
+    none
+  }
+}
+
+pub fn malformed_text(why: image.Malformed) -> Text {
+  "FAIL: the returned file isn't a heap image: {why}"
 }
 
 fn pass_text(before: Heap, after: Heap) -> Text {

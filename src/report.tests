@@ -359,6 +359,25 @@ fn expect_explained(before: Image, after: Image) {
     or report.contains("\n  - ")
 }
 
+test "the first fault is the one that the report names first" (
+  drawn: Exercise,
+  layout: Layout,
+  damages: List<Damage>,
+  required: judge.Requirements,
+) {
+  before = Heap(drawn.image())
+  correct = collector.collect(before.image, layout, drawn.seed)
+  after = Heap(collector.damaged(before.image, correct, damages))
+  found = of_verdict(before, after, judge.decide(before, after, required))
+  var text = ""
+  found.write(before, Detail {}, line => text.add("{line}\n"))
+  if found.first_fault() is some(fault) {
+    expect text.lines()[0].cut(',').0 == "FAIL: {fault.title}"
+  } else {
+    expect text.starts_with("PASS: ") or text.starts_with("FAIL: there ")
+  }
+}
+
 test "if nothing is freed, each dead object is reported once, as garbage" (drawn: Exercise) {
   before = drawn.image()
   dead_count = drawn.nodes.size - collector.breadth_first(before).size
