@@ -20,7 +20,14 @@ pub type Shape =
   | dead      // mixed, but nothing is live
   | full      // mixed, but everything is live and no byte is free
 
+pub data Recipe {
+  shape: Shape = :mixed,       // what makes it awkward
+  objects: ObjectCount = 100,  // how many objects, live or dead
+  seed: u64 = 1,               // each seed gives another heap
+}
+
 Shape is cli.Cli
+Recipe is cli.Cli { shape as "--shape" }
 
 const structures: List<Shape> = [:list, :diamonds, :ring, :twins, :wide, :decoys, :tangle]
 

@@ -2,7 +2,7 @@
 import cli
 import io
 import system
-import ./generate
+import ./generate { Recipe }
 import ./heap { Heap }
 import ./image
 import ./judge { Requirements }
@@ -17,12 +17,6 @@ type Command =
   | check(before: cli.File, after: cli.File, CheckOptions)  // judge a collection
   | show(image: cli.File)  // list what's in an image
 
-data Recipe {
-  shape: generate.Shape = :mixed,       // what makes it awkward
-  objects: generate.ObjectCount = 100,  // how many objects, live or dead
-  seed: u64 = 1,                        // each seed gives another heap
-}
-
 data CheckOptions {
   same_size: Bool,    // require the heap to keep its size
   max_padding: u32?,  // allow no stretch of padding longer than N bytes
@@ -33,7 +27,6 @@ data CheckOptions {
 
 Command is cli.Cli
 CheckOptions is cli.Cli { order as "--order" }
-Recipe is cli.Cli { shape as "--shape" }
 
 // A reason that the command couldn't do its job, as opposed to a verdict.
 data Trouble { message: Text }
