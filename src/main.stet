@@ -1,10 +1,11 @@
-// The command line. Only this module reads or writes files.
+// The command line.
 import cli
 import io
 import system
 import ./generate { Recipe }
 import ./heap { Heap }
 import ./image
+import ./image_file
 import ./judge { Requirements }
 import ./layout
 import ./listing
@@ -34,7 +35,6 @@ data Trouble { message: Text }
 const exit_failed: u8 = 1
 const exit_trouble: u8 = 2
 
-// A collector that runs away can write more than memory holds, so the preamble limits what's read.
 fn read_file(path: Path) -> List<u8> {
   claim before io.open(opened) { opened == path }
   claim if succeeds {
@@ -43,21 +43,7 @@ fn read_file(path: Path) -> List<u8> {
   }
 
   file = io.open(path)
-  var input = file.reader()
-  _ = input.fill(image.preamble_size)
-  declared = image.declared_size(input.buffered())
-  if input.size() is some(size) and size != declared {
-    fail image.Malformed.wrong_size(declared, size)
-  }
-
-  // A pipe can't be read from its start again, but a file is, if it changes meanwhile.
-  (if input.size() is none {
-    input.read_all(declared)
-  } else {
-    file.read_all(declared)
-  }) catch io.Error { reason: :too_large, .. } {
-    fail image.Malformed.too_long(declared)
-  }
+  image_file.read(file)
 }
 
 fn read_heap(file: cli.File) -> Heap {
