@@ -2,20 +2,25 @@
 import cli
 import io
 import system
+import ./exam { Exam }
 import ./generate { Recipe }
 import ./heap { Heap }
 import ./image
 import ./image_file
 import ./judge { Requirements }
+import ./launch { Collector }
 import ./layout
 import ./listing
 import ./order { Order }
 import ./report { Detail }
+import ./syllabus
 
 // Judges a garbage collector by its heap images from before and after a collection.
 type Command =
   | generate(out: cli.File, Recipe)  // write an awkward heap for a collector to collect
   | check(before: cli.File, after: cli.File, CheckOptions)  // judge a collection
+  // run a collector on many heaps
+  | exam(collector: Text, args: cli.Rest, ExamOptions, CheckOptions)
   | show(image: cli.File)  // list what's in an image
 
 data CheckOptions {
@@ -25,6 +30,15 @@ data CheckOptions {
   all: Bool,          // list every finding, and not just the first three of each kind
   full_paths: Bool,   // never leave out the start of a long path
 }
+
+data ExamOptions {
+  max_objects: generate.ObjectCount = 100_000,  // use no heap with more than N objects
+  seeds: syllabus.SeedCount = 3,                // how many heaps of each size and shape
+  rounds: exam.RoundCount = 1,                  // collect each heap N times over
+  timeout: Seconds = 10,                        // allow each round N seconds
+}
+
+type Seconds = Int where 1 <= it <= 86_400
 
 Command is cli.Cli
 CheckOptions is cli.Cli { order as "--order" }
@@ -85,6 +99,17 @@ fn read_exercise(file: cli.File) -> Heap {
   before
 }
 
+fn CheckOptions.requirements(self) -> Requirements {
+  Requirements { same_size: @same_size, max_padding: @max_padding, order: @order }
+}
+
+fn CheckOptions.detail(self) -> Detail {
+  var detail = Detail {}
+  if @all { detail.findings_per_fault = none }
+  if @full_paths { detail.runs_per_path = none }
+  detail
+}
+
 fn check(before_file: cli.File, after_file: cli.File, options: CheckOptions) -> u8 {
   // It judges the two files, the right way round, by the requirements that were asked for.
   claim before judge.decide(was, now, required) {
@@ -116,20 +141,24 @@ fn check(before_file: cli.File, after_file: cli.File, options: CheckOptions) -> 
   prove heap.is_scanned(before)
   prove heap.is_scanned(after)
 
-  var detail = Detail {}
-  if options.all { detail.findings_per_fault = none }
-  if options.full_paths { detail.runs_per_path = none }
+  verdict = judge.decide(before, after, options.requirements())
+  exit_code = if verdict is :correct(_) { 0 } else { exit_failed }
+  report.write(before, after, verdict, options.detail(), line => Console.print(line))
+  exit_code
+}
 
-  requirements = Requirements {
-    same_size: options.same_size,
-    max_padding: options.max_padding,
-    order: options.order,
+fn examine(program: Str, arguments: cli.Rest, options: ExamOptions, checks: CheckOptions) -> u8 {
+  timeout = Duration.from_seconds(options.timeout)
+  paper = Exam {
+    collector: Collector { program, arguments: arguments.texts(), timeout },
+    rounds: options.rounds,
+    required: checks.requirements(),
+    detail: checks.detail(),
   }
 
-  verdict = judge.decide(before, after, requirements)
-  exit_code = if verdict is :correct(_) { 0 } else { exit_failed }
-  report.write(before, after, verdict, detail, line => Console.print(line))
-  exit_code
+  score = paper.sit(syllabus.recipes(options.max_objects, options.seeds))
+  score.write(line => Console.print(line))
+  if score.is_pass() { 0 } else { exit_failed }
 }
 
 fn show(file: cli.File) -> u8 {
@@ -145,11 +174,12 @@ fn run(command: Command) -> u8 {
   exit_code = match command {
     :generate(out, recipe) => write_exercise(out, recipe)
     :check(before, after, options) => check(before, after, options)
+    :exam(program, arguments, options, checks) => examine(program, arguments, options, checks)
     :show(file) => show(file)
   }
 
   // A print doesn't say if it's lost, but a flush does.
-  if Stdout.flush() is :failed(reason) { fail io.error("standard output", reason) }
+  if Stdout.flush() is :failed(reason) { fail io.Error { path: "standard output", reason } }
   exit_code
 }
 
@@ -159,6 +189,8 @@ fn main() -> u8 {
     match e {
       Trouble(trouble) =>
         io.report(exit_trouble, "heapjudge: {system.unquoted_line(trouble.message)}")
+      launch.CantRun(cant) =>
+        io.report(exit_trouble, "heapjudge: can't run {cant.program}: {cant.reason}")
       io.Error(error) => io.report(exit_trouble, "heapjudge: {error}")
     }
   }

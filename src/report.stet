@@ -12,7 +12,7 @@ import ./paths { Paths }
 pub data Detail { findings_per_fault: Int? = 3, runs_per_path: Int? = 24 }
 
 // Everything that a finding's words can refer to.
-type Case { before: read Heap, diagnosis: Diagnosis, detail: Detail }
+type Case { before: read Heap, diagnosis: read Diagnosis, detail: Detail }
 
 // A diagnosis is only put into words when it's written, since they can be far longer than it is.
 pub type Report = brief(Text) | diagnosed(Diagnosis, broken_order: Order?)
@@ -49,8 +49,8 @@ pub fn of_verdict(before: Heap, take after: Heap, take verdict: Verdict) -> Repo
   }
 }
 
-pub fn Report.write<E>(take self, before: Heap, detail: Detail, print: fn(Str) fails E) {
-  match take self {
+pub fn Report.write<E>(self, before: Heap, detail: Detail, print: fn(Str) fails E) {
+  match self {
     :brief(text) => print(text)
     :diagnosed(found, broken_order) => {
       Case { before, diagnosis: found, detail }.write(print)

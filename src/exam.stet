@@ -1,0 +1,50 @@
+// Puts a collector through every round of every heap.
+import io
+import ./generate { Recipe }
+import ./heap { Heap }
+import ./judge { Requirements }
+import ./launch { Collector }
+import ./report { Detail }
+import ./round
+import ./score { Example, Score }
+
+pub type RoundCount = Int where 1 <= it <= 100
+
+pub data Exam { collector: Collector, rounds: RoundCount, required: Requirements, detail: Detail }
+
+pub fn Exam.sit(self, recipes: [Recipe]) -> Score {
+  var score = Score(recipes.size)
+  for recipe in recipes {
+    if @sit_heap(recipe, edit score) { score.add_pass() }
+    if score.has(:timed_out) { break }
+  }
+
+  score
+}
+
+// Returns whether the heap passed. If it didn't, its mistake has been added to the score.
+fn Exam.sit_heap(self, recipe: Recipe, edit score: Score) -> Bool {
+  var before = Heap(generate.heap(recipe.shape, recipe.objects, recipe.seed))
+  for done in 0..@rounds {
+    before = @sit_round(recipe, done + 1, before, edit score) else return false
+  }
+
+  true
+}
+
+// Returns the heap that came back, if it passed. Each round has a folder of its own, so that
+// nothing that the collector does to its files can spoil the next.
+fn Exam.sit_round(self, recipe: Recipe, number: Int, before: Heap, edit score: Score) -> Heap? {
+  io.with_temp_folder(folder => match take round.play(@collector, folder, before, @required) {
+    :passed(after) => some(after)
+    :failed(mistake, found) => {
+      score.add_failure(mistake, _ => {
+        var lines = List<Text>()
+        found.write(before, @detail, line => lines.push(line))
+        Example { recipe, round: number, report: lines }
+      })
+
+      none
+    }
+  })
+}

@@ -1,0 +1,175 @@
+// These tests run the real main on a simulated machine, with collectors that are written here.
+import exec
+import tasks
+import server/scenarios { CommandResult, main_host, read_file_bytes, run_command }
+import ./collector { collect }
+import ./image { Image }
+import ./main as tool
+import ./syllabus
+
+// Plays the collector with this name. Each run saves the file that it was handed in seen/.
+fn student(name: Str) -> u8 {
+  [before_file, after_file] = Env.args() else panic("it gets two files")
+  expect not io.exists("{after_file}")
+  io.make_folders("seen")
+  run = io.list_names("seen").size + 1
+  io.copy_file("{before_file}", "seen/{run}")
+
+  before = image.decode(io.read("{before_file}"))
+  var after = collect(before, :scattered, u64(run))
+  match name {
+    "lazy" => after = before
+    "slip" => if "{run}" == (Env.get("SLIP") else "") { after.roots.push(0) }
+    "cheat" => {
+      after = image.decode(io.read("seen/1"))
+      io.save("{before_file}", file_of(after))
+    }
+    "moody" => match run {
+      2 => return 0
+      4 => after.base = 0
+      5 => {
+        io.make_folders("{after_file}")
+        return 0
+      }
+      else => {}
+    }
+    else => {}
+  }
+
+  io.save("{after_file}", file_of(after))
+  if name == "moody" and run == 7 { _ = tasks.sleep(1h) }
+  if name == "moody" and run == 3 { 3 } else { 0 }
+}
+
+fn file_of(contents: Image) -> List<u8> { image.encode(contents) else panic("the image is small") }
+
+fn with_students(scene: fn()) {
+  scenarios.run(
+    tool.main,
+    autostart: false,
+    settings: ["TMPDIR=work"],
+    files: [("work/other", "?")],
+    other_programs: name => student(name) catch _ { panic("a student's own files work") },
+    () => {
+      scene()
+      expect main_host().run_function(() => io.list_names("work") catch _ { [] }) == ["other"]
+    },
+  )
+}
+
+fn passes(heaps: Int) -> CommandResult {
+  CommandResult { stdout: "PASS: {heaps} of {heaps} heaps passed\n" }
+}
+
+test "each heap starts as generate's, and each later round gets what came back" with scenarios {
+  with_students(() => {
+    expect run_command("exam --max-objects 2 --seeds 2 --rounds 2 -- good") == passes(60)
+    for index, recipe in syllabus.recipes(2, 2) {
+      first = generate.heap(recipe.shape, recipe.objects, recipe.seed)
+      run = 2 * index + 1
+      expect read_file_bytes("seen/{run}") == file_of(first)
+      expect read_file_bytes("seen/{run + 1}") == file_of(collect(first, :scattered, u64(run)))
+    }
+
+    expect read_file_bytes("seen/121") is none
+  })
+}
+
+test "one slip in any round fails the exam, and ends just that heap" with scenarios {
+  slip = each(0..30)
+  with_students(() => {
+    result = run_command("SLIP={slip + 1} exam --max-objects 0 --seeds 1 --rounds 3 -- slip")
+    shape = generate.Shape.all[slip / 3].name
+    expect result.exit_code == 1
+      and result.stdout.lines()[..4] == [
+        "FAIL: 9 of 10 heaps passed",
+        "  roots changed (1)",
+        "",
+        "== roots changed: --shape {shape} --objects 0 --seed 1, round {slip % 3 + 1}",
+      ]
+
+    runs = 27 + slip % 3 + 1
+    expect read_file_bytes("seen/{runs}") is not none and read_file_bytes("seen/{runs + 1}") is none
+  })
+}
+
+test "a collector that rewrites BEFORE is judged against what it was handed" with scenarios {
+  with_students(() => {
+    expect run_command("exam --max-objects 1 --seeds 1 --same-size -- cheat") == CommandResult {
+      exit_code: 1,
+      stdout: """
+        FAIL: 10 of 20 heaps passed
+          roots changed (9)
+          heap changed size (1)
+
+        == roots changed: --shape mixed --objects 1 --seed 1, round 1
+        FAIL: there were 4 roots, but 1 came back
+        Likely mistake: Null or repeated roots were dropped. Each root has to keep its place.
+
+        == heap changed size: --shape dead --objects 1 --seed 1, round 1
+        FAIL: heap changed size
+
+        heap changed size (1)
+          Likely mistake: Free space was cut off, or the heap was grown. Return as many bytes as there were.
+          - it had 40 bytes, and now has 0
+
+        """,
+    }
+  })
+}
+
+test "a good image doesn't excuse a crash or a timeout, and only a timeout ends it" with scenarios {
+  with_students(() => {
+    expect run_command("exam -- moody") == CommandResult {
+      exit_code: 1,
+      stdout: """
+        FAIL: 2 of 270 heaps passed
+          no image (3)
+          crashed (1)
+          timed out (1)
+          not run (263)
+
+        == no image: --shape mixed --objects 0 --seed 2, round 1
+        FAIL: the collector wrote no image
+
+        == crashed: --shape mixed --objects 0 --seed 3, round 1
+        FAIL: the collector exited with code 3
+
+        == timed out: --shape diamonds --objects 0 --seed 1, round 1
+        FAIL: the collector took more than 10 s
+
+        """,
+    }
+  })
+}
+
+test "the requirements apply as they do in check" with scenarios {
+  with_students(() => {
+    small = "exam --max-objects 10 --seeds 1"
+    expect run_command("{small} --order unmoved -- good").stdout.contains("\n== wrong order: ")
+    expect run_command("{small} --max-padding 0 -- good").stdout.contains("\n== too much padding: ")
+    expect run_command("{small} -- lazy").stdout.contains("\n== leftover garbage: ")
+  })
+}
+
+test "a wrong option, a missing collector or nowhere to work gives no verdict" with scenarios {
+  (command, culprit) = each(
+    ("exam --max-objects 30000001 -- good", "--max-objects"),
+    ("exam --max-objects -1 -- good", "--max-objects"),
+    ("exam --seeds 0 -- good", "--seeds"),
+    ("exam --seeds 1001 -- good", "--seeds"),
+    ("exam --rounds 0 -- good", "--rounds"),
+    ("exam --rounds 101 -- good", "--rounds"),
+    ("exam --timeout 0 -- good", "--timeout"),
+    ("exam --timeout 86401 -- good", "--timeout"),
+    ("exam --", "COLLECTOR"),
+    ("exam -- ./no-such-collector", "no-such-collector"),
+    ("TMPDIR=work/other exam -- good", "work/other"),
+  )
+
+  with_students(() => {
+    Exec.register("./no-such-collector", exec.Script { runnable: false })
+    refused = run_command(command)
+    expect refused.exit_code == 2 and refused.stdout == "" and refused.stderr.contains(culprit)
+  })
+}
