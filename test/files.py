@@ -78,3 +78,10 @@ for arguments in checks + [["show", "good"]]:
         command = [os.environ["PROGRAM"], *arguments]
         done = subprocess.run(command, stdout=full, stderr=subprocess.PIPE, text=True, timeout=60)
     assert done.returncode == 2 and done.stderr.startswith("heapjudge: "), done
+
+# A link that the user names is followed, even out of the folder that an exam works in.
+os.mkdir("temporary")
+os.symlink(os.getcwd(), "temporary/out")
+os.environ["TMPDIR"] = os.path.abspath("temporary")
+assert run("generate", "temporary/out/linked", "--shape", "full") == (0, "", "")
+assert run("check", "temporary/out/linked", "temporary/out/linked")[0] == 0
