@@ -10,9 +10,16 @@ import ./score { Example, Score }
 
 pub type RoundCount = Int where 1 <= it <= 100
 
-pub data Exam { collector: Collector, rounds: RoundCount, required: Requirements, detail: Detail }
+pub data Exam {
+  collector: Collector,
+  rounds: RoundCount,
+  required: Requirements,
+  detail: Detail,
+  kept: Path?,
+}
 
 pub fn Exam.sit(self, recipes: [Recipe]) -> Score {
+  if @kept is some(kept) { io.make_folders(kept) }
   var score = Score(recipes.size)
   for recipe in recipes {
     if @sit_heap(recipe, edit score) { score.add_pass() }
@@ -38,7 +45,8 @@ fn Exam.sit_round(self, recipe: Recipe, number: Int, before: Heap, edit score: S
   io.with_temp_folder(folder => match take round.play(@collector, folder, before, @required) {
     :passed(after) => some(after)
     :failed(mistake, found) => {
-      score.add_failure(mistake, _ => {
+      score.add_failure(mistake, report_number => {
+        if @kept is some(kept) { round.keep(folder, before, kept, report_number) }
         var lines = List<Text>()
         found.write(before, @detail, line => lines.push(line))
         Example { recipe, round: number, report: lines }

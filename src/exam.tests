@@ -1,7 +1,7 @@
 // These tests run the real main on a simulated machine, with collectors that are written here.
 import exec
 import tasks
-import server/scenarios { CommandResult, main_host, read_file_bytes, run_command }
+import server/scenarios { CommandResult, main_host, read_file_bytes, run_command, write_file }
 import ./collector { collect }
 import ./image { Image }
 import ./main as tool
@@ -152,6 +152,40 @@ test "the requirements apply as they do in check" with scenarios {
   })
 }
 
+test "each report is check's on the images that were kept, with the same options" with scenarios {
+  (options, name) =
+    each(("", "lazy"), ("--same-size", "cheat"), ("--max-padding 0 --order sliding", "good"))
+
+  with_students(() => {
+    result = run_command("exam --max-objects 100 --seeds 1 --keep a/b {options} -- {name}")
+    sections = result.stdout.split_text("\n== ").list()
+    expect sections.size > 1 and read_file_bytes("a/b/{sections.size}-before.img") is none
+    for number in 1..sections.size {
+      checked = run_command("check a/b/{number}-before.img a/b/{number}-after.img {options}")
+      expect sections[number].cut('\n').1 == checked.stdout
+    }
+  })
+}
+
+test "--keep replaces old images, and has an after image just if a file came back" with scenarios {
+  with_students(() => {
+    for name in ["1-before", "1-after", "2-after", "4-after"] {
+      write_file("kept/{name}.img", "old")
+    }
+
+    expect run_command("exam --keep kept -- moody").exit_code == 1
+    for (number, run) in [(1, 2), (2, 3), (3, 7)] {
+      expect read_file_bytes("kept/{number}-before.img") == read_file_bytes("seen/{run}")
+    }
+
+    returned = file_of(collect(generate.heap(:mixed, 0, 1), :scattered, 1))
+    expect read_file_bytes("kept/1-after.img") is none
+    expect read_file_bytes("kept/2-after.img") == returned
+    expect read_file_bytes("kept/3-after.img") == returned
+    expect read_file_bytes("kept/4-after.img") == "old".bytes
+  })
+}
+
 test "a wrong option, a missing collector or nowhere to work gives no verdict" with scenarios {
   (command, culprit) = each(
     ("exam --max-objects 30000001 -- good", "--max-objects"),
@@ -162,6 +196,7 @@ test "a wrong option, a missing collector or nowhere to work gives no verdict" w
     ("exam --rounds 101 -- good", "--rounds"),
     ("exam --timeout 0 -- good", "--timeout"),
     ("exam --timeout 86401 -- good", "--timeout"),
+    ("exam --keep work/other -- lazy", "work/other"),
     ("exam --", "COLLECTOR"),
     ("exam -- ./no-such-collector", "no-such-collector"),
     ("TMPDIR=work/other exam -- good", "work/other"),

@@ -36,11 +36,13 @@ data ExamOptions {
   seeds: syllabus.SeedCount = 3,                // how many heaps of each size and shape
   rounds: exam.RoundCount = 1,                  // collect each heap N times over
   timeout: Seconds = 10,                        // allow each round N seconds
+  keep: cli.File?,                              // save the images for each report in this folder
 }
 
 type Seconds = Int where 1 <= it <= 86_400
 
 Command is cli.Cli
+ExamOptions is cli.Cli { keep as "--keep DIR" }
 CheckOptions is cli.Cli { order as "--order" }
 
 // A reason that the command couldn't do its job, as opposed to a verdict.
@@ -154,6 +156,7 @@ fn examine(program: Str, arguments: cli.Rest, options: ExamOptions, checks: Chec
     rounds: options.rounds,
     required: checks.requirements(),
     detail: checks.detail(),
+    kept: options.keep?.path(),
   }
 
   score = paper.sit(syllabus.recipes(options.max_objects, options.seeds))

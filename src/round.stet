@@ -1,4 +1,5 @@
 // One round of an exam: hands a heap to the collector, and judges what comes back.
+import file_details
 import io
 import ./heap { Heap }
 import ./image
@@ -10,10 +11,16 @@ import ./score { Mistake }
 
 pub type Outcome = passed(after: Heap) | failed(Mistake, Report)
 
+const after_name = "after.img"
+
+fn before_path(folder: Path) -> Path { "{folder}/before.img" }
+
+fn after_path(folder: Path) -> Path { "{folder}/{after_name}" }
+
 // `folder` is an empty one, for the two files.
 pub fn play(collector: Collector, folder: Path, before: Heap, required: Requirements) -> Outcome {
-  io.save("{folder}/before.img", file_of(before), durable: false)
-  match collector.run("{folder}/before.img", "{folder}/after.img") {
+  io.save(before_path(folder), file_of(before), durable: false)
+  match collector.run(before_path(folder), after_path(folder)) {
     :exited(0) => {}
     :exited(code) => return failure(:crashed, "exited with code {code}")
     :killed(signal) => return failure(:crashed, "was killed by signal {signal}")
@@ -43,7 +50,7 @@ fn read_after(folder: Path) -> Heap? {
 }
 
 // A Folder only opens an ordinary file, and not a pipe, a device or a link.
-fn open_after(folder: Path) -> io.File { io.Folder.open_to_read(folder).open("after.img") }
+fn open_after(folder: Path) -> io.File { io.Folder.open_to_read(folder).open(after_name) }
 
 // Whether a failure to read says nothing about the file.
 fn is_own_trouble(error: io.Error) -> Bool { error.reason is :canceled | :too_many }
@@ -60,4 +67,44 @@ fn rejection(before: Heap, take after: Heap, take verdict: Verdict) -> Outcome {
   found = report.of_verdict(before, after, verdict)
   fault = found.first_fault() else panic("a failure always has a finding")
   :failed(:fault(fault), found)
+}
+
+// Saves the images of the round that was played in `folder`.
+pub fn keep(folder: Path, before: Heap, kept: Path, number: Int) {
+  kept_before: Path = "{kept}/{number}-before.img"
+  kept_after: Path = "{kept}/{number}-after.img"
+  remove_file(kept_before)
+  remove_file(kept_after)
+  io.save(kept_before, file_of(before))
+
+  returned = open_after(folder) catch error {
+    if is_own_trouble(error) { fail error }
+    return
+  }
+
+  // A runaway collector's file can be vast, so it's moved if it can be. But one that has a second
+  // name could still change.
+  if file_details.metadata_of(returned).links > 1 { return copy_sparsely(returned, kept_after) }
+  io.rename(after_path(folder), kept_after, durable: false) catch _ {
+    copy_sparsely(returned, kept_after)
+  }
+}
+
+fn remove_file(path: Path) {
+  is_folder = file_details.metadata(path, follow: false)?.kind == :folder
+  if is_folder { fail io.error(path, :is_folder) }
+  io.remove(path)
+}
+
+// A collector that seeks to an address leaves a hole of gigabytes, which mustn't fill the disk.
+fn copy_sparsely(from: io.File, to: Path) {
+  target = io.create_new(to, replacing: none)
+  var size = 0
+  from.read_with(chunk => {
+    if chunk.any(byte => byte != 0) { target.write_at(size, chunk) }
+    size += chunk.size
+  })
+
+  target.resize(size)
+  target.close()
 }
