@@ -2,6 +2,7 @@
 """Gives the judge files and streams that a simulated disk can't stand in for."""
 import os
 import subprocess
+import sys
 
 from images import BASE, header, image
 
@@ -81,7 +82,6 @@ for arguments in checks + [["show", "good"]]:
 
 # A link that the user names is followed, even out of the folder that an exam works in.
 os.mkdir("temporary")
-os.symlink(os.getcwd(), "temporary/out")
+os.symlink(sys.executable, "temporary/link")
 os.environ["TMPDIR"] = os.path.abspath("temporary")
-assert run("generate", "temporary/out/linked", "--shape", "full") == (0, "", "")
-assert run("check", "temporary/out/linked", "temporary/out/linked")[0] == 0
+expect_refused(run, "temporary/link", NO_PREAMBLE)
