@@ -1,5 +1,6 @@
 // These tests run the real main on a simulated machine, with collectors that are written here.
 import exec
+import file_details
 import tasks
 import server/scenarios { CommandResult, main_host, read_file_bytes, run_command, write_file }
 import ./collector { collect }
@@ -24,6 +25,10 @@ fn student(name: Str) -> u8 {
       after = image.decode(io.read("seen/1"))
       io.save("{before_file}", file_of(after))
     }
+    "vandal" => {
+      vandalize("{before_file}", "{after_file}", "{after_file.parent_folder()}", run)
+      return 0
+    }
     "moody" => match run {
       2 => return 0
       4 => after.base = 0
@@ -39,6 +44,24 @@ fn student(name: Str) -> u8 {
   io.save("{after_file}", file_of(after))
   if name == "moody" and run == 7 { _ = tasks.sleep(1h) }
   if name == "moody" and run == 3 { 3 } else { 0 }
+}
+
+fn vandalize(before: Path, after: Path, folder: Path, run: Int) {
+  io.rename(before, after)
+  match run % 4 {
+    0 => io.remove_tree(folder)
+    1 => file_details.chmod(after, 0)
+    2 => {
+      io.rename(after, before)
+      file_details.chmod(folder, 0)
+    }
+    else => {
+      io.make_folders("{before}/a/b")
+      io.rename(after, "{before}/a/b/c")
+      file_details.chmod("{before}/a/b", 0o500)
+      file_details.chmod(before, 0)
+    }
+  }
 }
 
 fn file_of(contents: Image) -> List<u8> { image.encode(contents) else panic("the image is small") }
@@ -137,6 +160,22 @@ test "a good image doesn't excuse a crash or a timeout, and only a timeout ends 
 
         == timed out: --shape diamonds --objects 0 --seed 1, round 1
         FAIL: the collector took more than 10 s
+
+        """,
+    }
+  })
+}
+
+test "a collector that locks or removes its files gets a verdict, and leaves none" with scenarios {
+  with_students(() => {
+    expect run_command("exam --max-objects 0 --keep kept -- vandal") == CommandResult {
+      exit_code: 1,
+      stdout: """
+        FAIL: 0 of 30 heaps passed
+          no image (30)
+
+        == no image: --shape mixed --objects 0 --seed 1, round 1
+        FAIL: the collector wrote no image
 
         """,
     }

@@ -20,7 +20,9 @@ fn after_path(folder: Path) -> Path { "{folder}/{after_name}" }
 // `folder` is an empty one, for the two files.
 pub fn play(collector: Collector, folder: Path, before: Heap, required: Requirements) -> Outcome {
   io.save(before_path(folder), file_of(before), durable: false)
-  match collector.run(before_path(folder), after_path(folder)) {
+  ending = collector.run(before_path(folder), after_path(folder))
+  unlock(folder) catch _ {}  // It may be gone. If it can't be removed, that's logged later.
+  match ending {
     :exited(0) => {}
     :exited(code) => return failure(:crashed, "exited with code {code}")
     :killed(signal) => return failure(:crashed, "was killed by signal {signal}")
@@ -39,6 +41,19 @@ pub fn play(collector: Collector, folder: Path, before: Heap, required: Requirem
 fn file_of(heap: Heap) -> List<u8> {
   image.encode(heap.image) else panic("a Heap's image is within the format's limits")
 }
+
+// Undoes any change of permissions that would keep the folder from being removed.
+fn unlock(folder: Path) {
+  if not is_folder(folder) { return }
+  file_details.chmod(folder, 0o700)
+  opened = io.Folder.open_to_edit(folder)
+  _ = opened.walk(enter: below => {
+    file_details.set_metadata(opened, below, mode: 0o700)
+    true
+  })
+}
+
+fn is_folder(path: Path) -> Bool { file_details.metadata(path, follow: false)?.kind == :folder }
 
 fn read_after(folder: Path) -> Heap? {
   contents = image_file.read(open_after(folder)) catch io.Error(error) {
@@ -91,8 +106,7 @@ pub fn keep(folder: Path, before: Heap, kept: Path, number: Int) {
 }
 
 fn remove_file(path: Path) {
-  is_folder = file_details.metadata(path, follow: false)?.kind == :folder
-  if is_folder { fail io.error(path, :is_folder) }
+  if is_folder(path) { fail io.error(path, :is_folder) }
   io.remove(path)
 }
 
