@@ -19,6 +19,7 @@ fn student(name: Str) -> u8 {
   before = image.decode(io.read("{before_file}"))
   var after = collect(before, :scattered, u64(run))
   match name {
+    "slow" => _ = tasks.sleep(1s)
     "lazy" => after = before
     "slip" => if "{run}" == (Env.get("SLIP") else "") { after.roots.push(0) }
     "cheat" => {
@@ -222,6 +223,22 @@ test "--keep replaces old images, and has an after image just if a file came bac
     expect read_file_bytes("kept/2-after.img") == returned
     expect read_file_bytes("kept/3-after.img") == returned
     expect read_file_bytes("kept/4-after.img") == "old".bytes
+  })
+}
+
+test "two exams can run at once in one folder" with scenarios {
+  with_students(() => {
+    results =
+      tasks.map([1, 2], seeds => run_command("exam --max-objects 1 --seeds {seeds} -- slow"))
+    expect results == [passes(20), passes(40)]
+  })
+}
+
+test "a full disk gives no verdict" with scenarios {
+  with_students(() => {
+    main_host().edit_disk(disk => { disk.free_bytes = 0 })
+    refused = run_command("exam -- good")
+    expect refused.exit_code == 2 and refused.stdout == ""
   })
 }
 

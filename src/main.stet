@@ -1,6 +1,7 @@
 // The command line.
 import cli
 import io
+import sockets
 import system
 import ./exam { Exam }
 import ./generate { Recipe }
@@ -159,7 +160,12 @@ fn examine(program: Str, arguments: cli.Rest, options: ExamOptions, checks: Chec
     kept: options.keep?.path(),
   }
 
-  score = paper.sit(syllabus.recipes(options.max_objects, options.seeds))
+  // The collector has a group of its own, which Ctrl-C doesn't reach. The grace period is for
+  // cleaning up after the largest heap, whose diagnosis can't be interrupted.
+  recipes = syllabus.recipes(options.max_objects, options.seeds)
+  (score, received) = sockets.until_signal([:int, :term, :hup, :quit], 2m, () => paper.sit(recipes))
+  if received is some(signal) { Signals.exit_with_signal(signal) }
+
   score.write(line => Console.print(line))
   if score.is_pass() { 0 } else { exit_failed }
 }

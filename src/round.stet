@@ -21,7 +21,7 @@ fn after_path(folder: Path) -> Path { "{folder}/{after_name}" }
 pub fn play(collector: Collector, folder: Path, before: Heap, required: Requirements) -> Outcome {
   io.save(before_path(folder), file_of(before), durable: false)
   ending = collector.run(before_path(folder), after_path(folder))
-  unlock(folder) catch _ {}  // It may be gone. If it can't be removed, that's logged later.
+  unlock(folder) catch _ {}  // If it then can't be removed, that's logged.
   match ending {
     :exited(0) => {}
     :exited(code) => return failure(:crashed, "exited with code {code}")
@@ -42,9 +42,9 @@ fn file_of(heap: Heap) -> List<u8> {
   image.encode(heap.image) else panic("a Heap's image is within the format's limits")
 }
 
-// Undoes any change of permissions that would keep the folder from being removed.
+// Undoes what would keep the folder from being removed: a link in its place, or lost permissions.
 fn unlock(folder: Path) {
-  if not is_folder(folder) { return }
+  if not is_folder(folder) { return io.remove(folder, durable: false) }
   file_details.chmod(folder, 0o700)
   opened = io.Folder.open_to_edit(folder)
   _ = opened.walk(enter: below => {
