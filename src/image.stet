@@ -160,18 +160,44 @@ fn decode_ranges(table: [u8], heap_size: Offset) -> List<Range> fails Malformed 
 
 // Returns none if the heap's size or one of the counts is too large for the format.
 pub fn encode(image: Image) -> List<u8>? {
+  claim if result is some(file) { holds(file, image) } else { not is_well_formed(image) }
+
   var file = copy magic.bytes
   file.put_le64(image.base)
-  for count in [image.bytes.size, image.roots.size, image.free.size, image.padding.size] {
-    file.put_le32(try u32.of(count))
-  }
-
-  for root in image.roots { file.put_le64(root) }
-  for range in image.free + image.padding {
-    file.put_le32(range.start)
-    file.put_le32(range.size)
-  }
-
+  file.put_le32(try u32.of(image.bytes.size))
+  file.put_le32(try u32.of(image.roots.size))
+  file.put_le32(try u32.of(image.free.size))
+  file.put_le32(try u32.of(image.padding.size))
+  file.append(encode_roots(image.roots))
+  file.append(encode_ranges(image.free))
+  file.append(encode_ranges(image.padding))
   file.extend(image.bytes)
   file
+}
+
+fn encode_roots(roots: [u64]) -> List<u8> {
+  claim result.size == 8 * roots.size and every i, root in roots { result.load_le64(8 * i) == root }
+
+  var table = List<u8>()
+  for done, root in roots {
+    invariant table.size == 8 * done and every i in 0..done { table.load_le64(8 * i) == roots[i] }
+
+    table.put_le64(root)
+  }
+
+  table
+}
+
+fn encode_ranges(ranges: [Range]) -> List<u8> {
+  claim holds_ranges(result, ranges)
+
+  var table = List<u8>()
+  for done, range in ranges {
+    invariant holds_ranges(table, ranges[..done])
+
+    table.put_le32(range.start)
+    table.put_le32(range.size)
+  }
+
+  table
 }

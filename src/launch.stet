@@ -12,6 +12,8 @@ pub data CantRun { program: Text, reason: exec.FailureCause }
 
 // Its streams are /dev/null, so it can print without end.
 pub fn Collector.run(self, before: Path, after: Path) -> Ending {
+  claim if succeeds and result is :exited(code) { exec.wait_for_end returned :exited(code) }
+
   arguments = @arguments + [exec.path_argument(before), exec.path_argument(after)]
   setup = exec.Start { group: :new_group, env: withheld_variables() }
   child = match take exec.start(exec.any_program(@program, arguments), setup) {

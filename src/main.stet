@@ -151,6 +151,19 @@ fn check(before_file: cli.File, after_file: cli.File, options: CheckOptions) -> 
 }
 
 fn examine(program: Str, arguments: cli.Rest, options: ExamOptions, checks: CheckOptions) -> u8 {
+  // It exits with 0 only if every heap that was asked for passed, by the rules that were asked for.
+  claim if succeeds and result == 0 {
+    any exam.Exam.sit(sat, listed) returned scored {
+      scored.is_pass()
+        and listed == syllabus.recipes(options.max_objects, options.seeds)
+        and sat.rounds == options.rounds
+        and sat.collector.timeout == Duration.from_seconds(options.timeout)
+        and sat.required.same_size == checks.same_size
+        and sat.required.max_padding == checks.max_padding
+        and sat.required.order == checks.order
+    }
+  }
+
   timeout = Duration.from_seconds(options.timeout)
   paper = Exam {
     collector: Collector { program, arguments: arguments.texts(), timeout },

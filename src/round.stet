@@ -6,6 +6,7 @@ import ./image
 import ./image_file
 import ./judge { Requirements, Verdict }
 import ./launch { Collector }
+import ./pairing { Pairing }
 import ./report { Report }
 import ./score { Mistake }
 
@@ -17,8 +18,30 @@ fn before_path(folder: Path) -> Path { "{folder}/before.img" }
 
 fn after_path(folder: Path) -> Path { "{folder}/{after_name}" }
 
+// Whether `check` would pass this collection.
+pub spec fn passes(before: Heap, after: Heap, required: Requirements) -> Bool {
+  heap.is_scanned(after)
+    and any pairing: Pairing { judge.is_solution(before, after, pairing, required) }
+}
+
 // `folder` is an empty one, for the two files.
 pub fn play(collector: Collector, folder: Path, before: Heap, required: Requirements) -> Outcome {
+  proved require heap.is_scanned(before)
+
+  // The collector runs once, after it's been given this heap.
+  claim launch.Collector.run.calls.size <= 1
+  claim before launch.Collector.run(student, input, _) {
+    student == collector and any io.save(path, file, _) returned _ {
+      path == input and image.holds(file, before.image)
+    }
+  }
+
+  claim if succeeds and result is :passed(after) {
+    launch.Collector.run returned :exited(0)
+      and (any image_file.read(_) returned file { image.holds(file, after.image) })
+      and passes(before, after, required)
+  }
+
   io.save(before_path(folder), file_of(before), durable: false)
   ending = collector.run(before_path(folder), after_path(folder))
   unlock(folder) catch _ {}  // If it then can't be removed, that's logged.
@@ -56,6 +79,11 @@ fn unlock(folder: Path) {
 fn is_folder(path: Path) -> Bool { file_details.metadata(path, follow: false)?.kind == :folder }
 
 fn read_after(folder: Path) -> Heap? {
+  claim if succeeds and result is some(after) {
+    heap.is_scanned(after)
+      and any image_file.read(_) returned file { image.holds(file, after.image) }
+  }
+
   contents = image_file.read(open_after(folder)) catch io.Error(error) {
     if is_own_trouble(error) { fail error }
     return none
@@ -75,6 +103,8 @@ fn failure(mistake: Mistake, deed: Str) -> Outcome {
 }
 
 fn rejection(before: Heap, take after: Heap, take verdict: Verdict) -> Outcome {
+  claim result is :failed(_, _)
+
   if verdict is :roots_changed {
     return :failed(:roots_changed, report.of_verdict(before, after, verdict))
   }

@@ -20,8 +20,8 @@ pub data Example { recipe: Recipe, round: Int, report: List<Text> }
 type Entry { heaps: Int, example: Example }
 
 pub type Score {
-  total: Int,
-  passed: Int = 0,
+  pub readonly total: Int,
+  pub readonly passed: Int = 0,
   mistakes: Map<Mistake, Entry> = Map(),  // In the order that they were first met.
 }
 

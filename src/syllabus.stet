@@ -8,12 +8,50 @@ const object_counts: List<ObjectCount> = [
   0, 1, 2, 3, 10, 100, 1000, 10_000, 100_000, 1_000_000, 10_000_000,
 ]
 
+// Whether an exam with these options has this heap.
+pub spec fn is_set(recipe: Recipe, max_objects: Int, seeds: Int) -> Bool {
+  recipe.objects is 0..=3 | 10 | 100 | 1000 | 10_000 | 100_000 | 1_000_000 | 10_000_000
+    and recipe.objects <= max_objects
+    and 1 <= recipe.seed <= seeds
+}
+
 pub fn recipes(max_objects: ObjectCount, seeds: SeedCount) -> List<Recipe> {
+  claim every recipe: Recipe { result.has(recipe) == is_set(recipe, max_objects, seeds) }
+
   var listed = List<Recipe>()
-  for objects in object_counts {
-    if objects > max_objects { continue }
-    for shape in Shape.all {
-      for seed in 1..=seeds { listed.push(Recipe { shape, objects, seed: u64(seed) }) }
+  for counted, objects in object_counts {
+    invariant every recipe: Recipe {
+      listed.has(recipe)
+        == (is_set(recipe, max_objects, seeds) and object_counts[..counted].has(recipe.objects))
+    }
+
+    if objects <= max_objects { listed.append(recipes_of_size(objects, seeds)) }
+  }
+
+  listed
+}
+
+fn recipes_of_size(objects: ObjectCount, seeds: SeedCount) -> List<Recipe> {
+  claim every recipe: Recipe {
+    result.has(recipe) == (recipe.objects == objects and 1 <= recipe.seed <= seeds)
+  }
+
+  var listed = List<Recipe>()
+  for shaped, shape in Shape.all {
+    invariant every recipe: Recipe {
+      listed.has(recipe)
+        == (recipe.objects == objects and 1 <= recipe.seed <= seeds and Int(recipe.shape) < shaped)
+    }
+
+    spec earlier = listed
+    for seeded in 0..seeds {
+      invariant every recipe: Recipe {
+        listed.has(recipe)
+          == (earlier.has(recipe)
+            or (recipe.objects == objects and recipe.shape == shape and 1 <= recipe.seed <= seeded))
+      }
+
+      listed.push(Recipe { shape, objects, seed: u64(seeded + 1) })
     }
   }
 
