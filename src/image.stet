@@ -179,11 +179,7 @@ fn encode_roots(roots: [u64]) -> List<u8> {
   claim result.size == 8 * roots.size and every i, root in roots { result.load_le64(8 * i) == root }
 
   var table = List<u8>()
-  for done, root in roots {
-    invariant table.size == 8 * done and every i in 0..done { table.load_le64(8 * i) == roots[i] }
-
-    table.put_le64(root)
-  }
+  for root in roots { table.put_le64(root) }
 
   table
 }
@@ -192,9 +188,7 @@ fn encode_ranges(ranges: [Range]) -> List<u8> {
   claim holds_ranges(result, ranges)
 
   var table = List<u8>()
-  for done, range in ranges {
-    invariant holds_ranges(table, ranges[..done])
-
+  for range in ranges {
     table.put_le32(range.start)
     table.put_le32(range.size)
   }
