@@ -185,3 +185,16 @@ test "every pair of small graphs of twins gets the plain judge's verdict" {
     }
   }
 }
+
+test "a heap that passes is fit to start an exam's next round" (
+  drawn: Exercise,
+  layout: Layout,
+  damages: List<Damage>,
+) {
+  before = Heap(drawn.image())
+  correct = collector.collect(before.image, layout, drawn.seed)
+  for returned in [correct, collector.damaged(before.image, correct, damages)] {
+    after = Heap(returned)
+    if decide(before, after) is :correct(_) { check_exercise(after) }
+  }
+}
