@@ -1,7 +1,7 @@
 # Notes
 
 ## Open questions
-None.
+- Should an exam limit the size of AFTER? A file that's as long as its counts say is read whole, and the format allows over 100 GB. One that's too large for memory gets no verdict, as in `check`, despite rule 11. A limit would fail some correct collections, against rule 1, so there's none.
 
 ## Rules that must always hold
 1. A collection passes if, and only if, it's correct and meets every requirement that was asked for: the same size, a limit on padding, an order. With none, any addresses, size and padding will do.

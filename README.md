@@ -20,6 +20,22 @@ Build it with `stet build -o heapjudge`. test/cheney.c is a copying collector th
       Likely mistake: A shared object was copied again. Leave a forwarding address in the original, and look for one before copying.
       - roots[6].1.0.1 holds 0x2000007f8, a second copy, but the object roots[7].6 is now at 0x2000003d0
 
+One heap is a weak test, so an exam runs a collector on many. `cp` will do as one that frees nothing.
+
+    $ ./heapjudge exam --rounds 2 --order breadth-first -- ./cheney
+    PASS: 270 of 270 heaps passed
+
+    $ ./heapjudge exam --max-objects 2 -- cp
+    FAIL: 84 of 90 heaps passed
+      leftover garbage (6)
+
+    == leftover garbage: --shape dead --objects 1 --seed 1, round 1
+    FAIL: leftover garbage
+
+    leftover garbage (1)
+      Likely mistake: These were copied or kept without being reached from a root. Check that the sweep covers the whole heap, and that only roots start the trace.
+      - 0x100000000, which no root leads to
+
 ## Commands
 
 `generate OUT` writes an exercise. It takes `--objects N` (100 by default, and at most 30 million, so that it fits the format), `--seed N` and `--shape`. A third of the objects are garbage, except in the last two shapes.
@@ -49,6 +65,29 @@ The size, the padding and the order are only judged once the collection is other
 An object is misaligned if a root or a survivor's field that should lead to it holds an address that isn't a multiple of 8, and its header is there, with any mark. If any object is misaligned, nothing else is diagnosed, and misaligned objects behind it may not be listed.
 
 `show IMAGE` lists an image's roots, objects and ranges.
+
+## Exams
+
+`exam [options] -- COLLECTOR [ARG...]` runs `COLLECTOR ARG... BEFORE AFTER` on one generated heap after another, and judges each result as `check` would, against the heap that it handed out. It takes all five of `check`'s options, and these:
+
+| Option | Range | Default | Meaning |
+|-|-|-|-|
+| `--max-objects N` | 0 to 30,000,000 | 100,000 | The heaps have 0, 1, 2, 3, 10, 100 and further powers of ten objects, up to N. |
+| `--seeds N` | 1 to 1,000 | 3 | For each count, from the smallest up, each shape above is tried with the seeds 1 to N. |
+| `--rounds N` | 1 to 100 | 1 | An image that passes is the next round's BEFORE, and a heap has to pass N rounds. |
+| `--timeout N` | 1 to 86,400 | 10 | A round may take N seconds. |
+| `--keep DIR` | | | Saves the images for each report, as `1-before.img`, `1-after.img`, `2-before.img` and so on, in place of any files with those names. If no ordinary file came back, there's no after image. |
+
+**The collector runs with your own rights, and isn't sandboxed.** It can read, change or send anything that you can, so run other people's collectors in a container or a spare account. It's started without a shell, in your folder and environment. Its input is empty, and what it prints is discarded. Its two files are in a temporary folder, under `$TMPDIR` or /tmp.
+
+A heap that fails counts under the first of these mistakes that fits:
+- `timed out`. The collector and its process group are killed, and the remaining heaps are `not run`.
+- `crashed`, if it didn't exit with 0.
+- `no image`, if AFTER isn't an ordinary, readable file, or is malformed.
+- `roots changed`, if their number did.
+- The first fault that `check` names.
+
+Each mistake is reported once, on its first heap, with the options that make `generate` write that heap. The exit code is 0 if every heap passed, and 1 if not. It's 2, with no verdict, for a wrong option, a collector that can't be started or a file that can't be written.
 
 ## Reading a path
 
@@ -94,18 +133,24 @@ A collection that fails for its size, padding or order does break that rule, and
 - The objects, data, roots and references that are judged are the ones in the file's bytes. If any choice of objects gives each byte one owner, those are the objects that are found.
 - An image is accepted as an exercise if, and only if, each byte has one owner, nothing is marked, and each root and reference is null or an object's address.
 
+**Proved of an exam.** If it exits with 0, then for each count, shape and seed that its options ask for, it played the number of rounds asked for, starting from the generator's heap and going on from each one that came back. In each of them:
+- That round's heap was saved as BEFORE, in the format above, and the collector was then run, and exited with 0.
+- A file that was read in that round holds an image that passes against that heap, with the requirements that were given.
+
 Decoding a file, finding its objects, checking the exercise and reaching the verdict are also proved to end, and not to crash, unless memory runs out. The proofs go by the definitions in src/layout.stet, src/liveness.stet and src/traversal.stet, and by `image.holds` and `judge.is_solution`. They stop at the verdict, and say nothing about what's printed.
 
 **Only tested.** Here, indexes and sums that aren't proved safe are checked at run time.
 - That those definitions say what's meant. Verdicts are compared with a slow, plain judge's, on correct and damaged collections of generated heaps and of small random graphs.
 - Getting a file into memory, which stops at the size that its preamble gives.
-- The command line, the generator, writing an image, `show`, and the words and numbers in a report, including which stretches of padding it lists.
+- The rest of an exam: the collector's command line, the time limit, that the file that's read is AFTER, that a correct collector passes, the order of the heaps, which mistake is counted, `--keep` and cleaning up.
+- That a collector that crashes, hangs, prints endlessly or damages its files gets a verdict. As with `check`, there's none for an image that's as long as its counts say, and too large for memory.
+- The command line, the generator, `show`, and the words and numbers in a report, including which stretches of padding it lists.
 - That every failure has a finding, that paths are shortest, and that a diagnosis doesn't crash.
 - That a collector whose only mistake is to misalign objects is told so, and nothing else.
 - The diagnoses. They're informed guesses, made after the verdict. One mistake can be named as another in these cases:
   - A bad reference lands on a twin of its object, or changed data becomes that of another changed object. This mostly happens to collectors that compact in place.
   - A collector makes several mistakes, and one hides the objects that would show another.
   - Two different objects have one fingerprint, a 64-bit SipHash, though it takes billions of tries to find such a pair.
-- The time, on large heaps, and on images built to cause repeated work or to share a fingerprint. A heap of 3 million objects (140 MB) took 1.1 s to pass and up to 4 s to diagnose. One of 30 million took 13 s and up to 38 s, in 5 to 8 GB.
+- The time, on large heaps, and on images built to cause repeated work or to share a fingerprint. A heap of 3 million objects (140 MB) took 1.1 s to pass and up to 4 s to diagnose. One of 30 million took 13 s and up to 38 s, in 5 to 8 GB. test/cheney.c's exam took 2.3 s by default, and 90 s and 2 GB with one seed and heaps of up to 10 million objects.
 
 `stet test --scripts` needs Python 3. Without a C compiler, it skips only the run of test/cheney.c. slow/largest.sh tries 30 million objects, and is run by hand.

@@ -15,3 +15,7 @@ expect_verdict() {
 
 expect_verdict full 'PASS: 30,000,000 of 30,000,000 objects survived, .*'
 expect_verdict mixed 'FAIL: leftover garbage.*'
+
+# An exam's largest heaps have 10 million objects.
+"$PROGRAM" exam --max-objects 30000000 --seeds 1 --timeout 120 -- cp > "$folder/result" || [ $? = 1 ]
+grep -x 'FAIL: 36 of 110 heaps passed' "$folder/result"
