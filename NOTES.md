@@ -1,7 +1,7 @@
 # Notes
 
 ## Open questions
-- Should an exam limit the size of AFTER? A file that's as long as its counts say is read whole, and the format allows over 100 GB. One that's too large for memory gets no verdict, as in `check`, despite rule 11. A limit would fail some correct collections, against rule 1, so there's none.
+- Is it right to refuse a `--base` that's too high for its heap? The ticket allows any nonzero multiple of 8, but an image's heap has to end below 2^64, so such a heap would break rule 7. Just those bases are refused, as a wrong option. An exam is refused before it runs anything if any one of its heaps wouldn't fit.
 
 ## Rules that must always hold
 1. A collection passes if, and only if, it's correct and meets every requirement that was asked for: the same size, a limit on padding, an order. With none, any addresses, size and padding will do.
@@ -14,7 +14,9 @@
 8. A collector whose only mistake is to put objects at unaligned addresses is told so, and is never told that it lost one.
 9. How padding is cut into ranges, or the order in which they're listed, never changes a verdict.
 10. An exam passes only if, in every round of every heap, the collector exited with 0 in time and wrote an image that `check` passes against the heap handed out.
-11. A collector that crashes, hangs, prints endlessly or damages its two files still gets a verdict.
+11. A collector that crashes, hangs, prints endlessly or damages its two files still gets a verdict. The exception is an AFTER that's as long as its counts say, and too large for memory: it gets none, since a returned image's size has no limit.
+12. Choosing a base changes nothing in a heap but its addresses.
+13. The options in a report's heading make `generate` write exactly the heap that its first round was given.
 
 ## Other rules
 - An exercise has to be sound throughout: every byte has one owner, nothing is marked, and even garbage has no stray references.
@@ -32,6 +34,7 @@
 - A live object that ranges cover completely has been freed. If they cover only part of it, even its header, they give live bytes away.
 - Leaked bytes that spell a whole object are reported as garbage or a spare copy. Any others have no owner.
 - Objects that only a broken reference leads to or has cut off aren't reported as garbage.
+- The digits of a `--base` may be in either case, but its `0x` has to be in lower case. Leading zeros count toward the 16.
 - In an exam, a symbolic link isn't an ordinary file, wherever it leads. An AFTER that can't be read isn't kept.
 - When a collector ends, whatever is left of its process group is killed before AFTER is read. That isn't a mistake.
 - A collector that's paused, as by reading the terminal, times out.
