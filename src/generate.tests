@@ -1,3 +1,5 @@
+import codec
+import sha256 { Sha256 }
 import ./heap { Heap, Id, Target }
 
 fn live_objects(found: Heap) -> Set<Id> {
@@ -32,6 +34,19 @@ test "the seed decides the heap" {
   shape = each(Shape.all)
   expect heap(shape, 30, 7) == heap(shape, 30, 7)
   expect heap(shape, 30, 7) != heap(shape, 30, 8)
+}
+
+// Teachers keep a heap by its options, so the same ones have to give it in every release.
+test "the heaps are the ones that earlier releases wrote" {
+  var files = Sha256()
+  for shape in Shape.all {
+    for count in [0, 3, 1000] {
+      files.add(image.encode(heap(shape, count, 2)) else panic("the image is small"))
+    }
+  }
+
+  expect codec.hex(files.digest())
+    == "2e172a1cf74f9fbaf3277b2fbb993f7977789de9e579d821a6c41a58624661b9"
 }
 
 test "the shapes are as awkward as they say" {
