@@ -2,6 +2,7 @@
 // order has nothing to do with the order in which a collector meets the objects.
 import cli
 import random { Rng }
+import ./base { Base, default_base }
 import ./header { Header }
 import ./image { Image, Range, null, word_size }
 
@@ -24,15 +25,16 @@ pub data Recipe {
   shape: Shape = :mixed,       // what makes it awkward
   objects: ObjectCount = 100,  // how many objects, live or dead
   seed: u64 = 1,               // each seed gives another heap
+  base: Base = default_base,   // where the heap starts
 }
 
 Shape is cli.Cli
-Recipe is cli.Cli { shape as "--shape" }
+Recipe is cli.Cli { shape as "--shape", base as "--base ADDRESS" }
+
+// The base is so high that a heap of this many bytes wouldn't be a valid image.
+pub data NoRoom { base: Base, size: u32 }
 
 const structures: List<Shape> = [:list, :diamonds, :ring, :twins, :wide, :decoys, :tangle]
-
-// It's above 32 bits, to catch a collector that keeps addresses in an int.
-const base: u64 = 0x1_0000_0000
 
 type Filling = noise | constant | decoy
 type Node { header: Header, filling: Filling, first_link: u32 }
@@ -40,7 +42,7 @@ type Node { header: Header, filling: Filling, first_link: u32 }
 // Roots and links hold the numbers of nodes, or none for null.
 type Plan { nodes: List<Node> = [], links: List<u32?> = [], roots: List<u32?> = [] }
 
-pub fn heap(shape: Shape, count: ObjectCount, seed: u64) -> Image {
+pub fn heap(shape: Shape, count: ObjectCount, seed: u64, base: Base = default_base) -> Image {
   var rng = random.new(seed), plan = Plan {}
   live_count = match shape {
     :dead => 0
@@ -59,8 +61,11 @@ pub fn heap(shape: Shape, count: ObjectCount, seed: u64) -> Image {
 
   rng.shuffle(edit plan.roots)
 
-  var image = Image { base }
+  var image = Image { base: base.address }
   offsets = place(plan, edit image, shape is not :full, edit rng)
+  size = u32(image.bytes.size)
+  if not base.has_room_for(size) { fail NoRoom { base, size } }
+
   write(plan, offsets, edit image, edit rng)
   image
 }
@@ -156,12 +161,13 @@ fn place(plan: Plan, edit image: Image, has_gaps: Bool, edit rng: Rng) -> List<u
 }
 
 fn write(plan: Plan, offsets: [u32], edit image: Image, edit rng: Rng) {
-  image.roots = plan.roots.map(link => address_of(link, offsets))
+  base = image.base
+  image.roots = plan.roots.map(link => address_of(link, base, offsets))
   for number, node in plan.nodes {
     edit object = image.bytes[offsets[number]..][..node.header.size()]
     object.store_le64(0, node.header.encode())
     for index, link in plan.links[node.first_link..][..node.header.field_count] {
-      object.store_le64(word_size * (1 + index), address_of(link, offsets))
+      object.store_le64(word_size * (1 + index), address_of(link, base, offsets))
     }
 
     edit contents = object[node.header.data_start()..][..node.header.data_size]
@@ -178,6 +184,6 @@ fn write(plan: Plan, offsets: [u32], edit image: Image, edit rng: Rng) {
   }
 }
 
-fn address_of(link: u32?, offsets: [u32]) -> u64 {
+fn address_of(link: u32?, base: u64, offsets: [u32]) -> u64 {
   if link is some(node) { base + offsets[node] } else { null }
 }

@@ -1,6 +1,7 @@
 import codec
 import sha256 { Sha256 }
 import ./heap { Heap, Id, Target }
+import ./plain
 
 fn live_objects(found: Heap) -> Set<Id> {
   var live = Set<Id>(), waiting = copy found.roots
@@ -47,6 +48,57 @@ test "the heaps are the ones that earlier releases wrote" {
 
   expect codec.hex(files.digest())
     == "2e172a1cf74f9fbaf3277b2fbb993f7977789de9e579d821a6c41a58624661b9"
+}
+
+// Moves a finished heap, without the generator's help. Any word of data that's an object's address
+// is taken for a decoy.
+fn moved(original: Image, base: u64) -> Image {
+  objects = Heap(original).objects.map(object => original.base + object.offset)
+  new_address = Map.of(objects, address => (address, base + (address - original.base)))
+  var result = Image { ..original, base }
+  result.roots = original.roots.map(root => if root == 0 { 0 } else { new_address[root] })
+  for address in objects {
+    words = plain.field_count(original, address) + plain.data_size(original, address) / 8
+    for word in 1..=words {
+      at = Int(address - original.base) + 8 * word
+      if new_address.get(original.bytes.load_le64(at)) is some(target) {
+        result.bytes.store_le64(at, target)
+      }
+    }
+  }
+
+  result
+}
+
+test "a base changes nothing but the addresses, or is refused as too high" (
+  shape: Shape,
+  count: u8,
+  seed: u64,
+  drawn: Base,
+) {
+  // Most drawn addresses are small, so each is also counted down from the top.
+  base = each(drawn, Base { address: 0 -% drawn.address })
+  original = heap(shape, count, seed)
+  if i128(base.address) + original.bytes.size < i128(1) << 64 {
+    expect heap(shape, count, seed, base) == moved(original, base.address)
+  } else {
+    expect heap(shape, count, seed, base) fails NoRoom { .. }
+  }
+}
+
+test "a heap is a valid exercise at every base up to the highest that has room" {
+  (shape, count) = (each(Shape.all), each(0, 1, 30))
+  original = heap(shape, count, 1)
+  highest = 0xFFFF_FFFF_FFFF_FFF8 - u64(original.bytes.size)
+  for address in [8, 0xFFFF_FFF8, 0x1_0000_0008, 0x7FFF_FFFF_FFFF_FFF8, highest] {
+    made = heap(shape, count, 1, Base { address })
+    expect made == moved(original, address) and plain.is_exercise(made)
+    expect image.decode(image.encode(made) else panic("the image is small")) == made
+  }
+
+  if count > 0 {
+    expect heap(shape, count, 1, Base { address: highest + 8 }) fails NoRoom { .. }
+  }
 }
 
 test "the shapes are as awkward as they say" {

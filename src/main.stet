@@ -75,7 +75,7 @@ fn read_heap(file: cli.File) -> Heap {
 }
 
 fn write_exercise(out: cli.File, recipe: Recipe) -> u8 {
-  exercise = generate.heap(recipe.shape, recipe.objects, recipe.seed)
+  exercise = generate.heap(recipe.shape, recipe.objects, recipe.seed, recipe.base)
   file = image.encode(exercise) else panic("ObjectCount keeps the heap within the format's limits")
   io.save_or_print(out.path(), add => add(file))
   0
@@ -211,6 +211,10 @@ fn main() -> u8 {
     match e {
       Trouble(trouble) =>
         io.report(exit_trouble, "heapjudge: {system.unquoted_line(trouble.message)}")
+      generate.NoRoom(tight) => io.report(
+        exit_trouble,
+        "heapjudge: --base {tight.base} is too high: a heap of {tight.size} bytes has to end below 2^64",
+      )
       launch.CantRun(cant) =>
         io.report(exit_trouble, "heapjudge: can't run {cant.program}: {cant.reason}")
       io.Error(error) => io.report(exit_trouble, "heapjudge: {error}")

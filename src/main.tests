@@ -44,6 +44,63 @@ test "generate writes the heap that its options describe" with scenarios {
   })
 }
 
+test "generate starts the heap at --base, and moves references and decoys with it" with scenarios {
+  with_tool(() => {
+    expect run_command("generate ring --shape ring --objects 3 --base 0x8") == CommandResult {}
+    expect run_command("show ring") == CommandResult {
+      stdout: """
+        heap of 152 bytes at 0x8
+        roots[0] = null
+        roots[1] = 0x8
+        roots[2] = 0x8
+        roots[3] = 0x8
+        0x8 object .0=0x70 .1=0x8 .2=0x70 data=877c0822c1c298142f3831cdc6c3c97dc061
+        0x40 object .0=0x40 .1=0x40 .2=0x40 data=42c3e120ce4a8a594a7736e0607089
+        0x70 object .0=0x8 .1=0x70 .2=0x8 data=afa1e9a7177674fb59a9479483b6
+
+        """,
+    }
+
+    expect run_command("generate decoys --shape decoys --objects 3 --base 0x7F00C0DE0000")
+      == CommandResult {}
+    expect run_command("check decoys decoys")
+      == failure(
+        "leftover garbage (held by data)",
+        "Data that looks like an address was traced. Only the words that the header counts are references.",
+        ["roots[0].data[8], which was at 0x7f00c0de0068"],
+      )
+  })
+}
+
+test "a wrong base writes nothing, and check and show take none" with scenarios {
+  command = each(
+    "generate out --base 0x1004",
+    "generate out --base 0x0",
+    "generate out --base 4096",
+    "generate out --base",
+    "check junk junk --base 0x8",
+    "show junk --base 0x8",
+  )
+
+  with_tool(() => {
+    refused = run_command(command)
+    expect refused.exit_code == 2 and refused.stdout == "" and refused.stderr.contains("--base")
+    expect read_file_bytes("out") is none
+  })
+}
+
+test "generate refuses a base just if the heap wouldn't end below 2^64" with scenarios {
+  with_tool(() => {
+    ring = "generate out --shape ring --objects 3"
+    expect run_command("{ring} --base 0xffffffffffffff68")
+      == trouble("--base 0xffffffffffffff68 is too high: a heap of 152 bytes has to end below 2^64")
+    expect read_file_bytes("out") is none
+
+    expect run_command("{ring} --base 0xffffffffffffff60") == CommandResult {}
+    expect run_command("show out").stdout.starts_with("heap of 152 bytes at 0xffffffffffffff60\n")
+  })
+}
+
 test "check exits with 0 for a pass and 1 for a failure" with scenarios {
   with_tool(() => {
     write_image("before", sketch(0x1000, "a | dead a>b b"))
