@@ -47,13 +47,13 @@ fn Exam.sit_heap(self, recipe: Recipe, edit score: Score) -> Bool {
       and if Exam.sit_round called {
         last Exam.sit_round returned some(after) and identical(after, given)
       } else {
-        any generate.heap(shape, objects, seed) returned made {
-          recipe == Recipe { shape, objects, seed } and given.image == made
+        any generate.heap(shape, objects, seed, base) returned made {
+          recipe == Recipe { shape, objects, seed, base } and given.image == made
         }
       }
   }
 
-  var before = Heap(generate.heap(recipe.shape, recipe.objects, recipe.seed))
+  var before = Heap(generate.heap(recipe.shape, recipe.objects, recipe.seed, recipe.base))
   for done in 0..@rounds {
     before = @sit_round(recipe, done + 1, before, edit score) else return false
   }

@@ -3,6 +3,7 @@ import exec
 import file_details
 import tasks
 import server/scenarios { CommandResult, main_host, read_file_bytes, run_command, write_file }
+import ./base { Base, default_base }
 import ./collector { collect }
 import ./image { Image }
 import ./main as tool
@@ -88,7 +89,7 @@ fn passes(heaps: Int) -> CommandResult {
 test "each heap starts as generate's, and each later round gets what came back" with scenarios {
   with_students(() => {
     expect run_command("exam --max-objects 2 --seeds 2 --rounds 2 -- good") == passes(60)
-    for index, recipe in syllabus.recipes(2, 2) {
+    for index, recipe in syllabus.recipes(2, 2, default_base) {
       first = generate.heap(recipe.shape, recipe.objects, recipe.seed)
       run = 2 * index + 1
       expect read_file_bytes("seen/{run}") == file_of(first)
@@ -96,6 +97,39 @@ test "each heap starts as generate's, and each later round gets what came back" 
     }
 
     expect read_file_bytes("seen/121") is none
+  })
+}
+
+test "--base starts each heap there, and a later round still gets what came back" with scenarios {
+  address: u64 = each(8, 0x8000_0000_0000_0000, 0xFFFF_FFFF_FFFF_0000)
+  with_students(() => {
+    options = "--max-objects 3 --seeds 1 --rounds 2 --base 0x{address.hex(16)}"
+    expect run_command("exam {options} -- good") == passes(40)
+    for index, recipe in syllabus.recipes(3, 1, default_base) {
+      first = generate.heap(recipe.shape, recipe.objects, recipe.seed, Base { address })
+      run = 2 * index + 1
+      expect read_file_bytes("seen/{run}") == file_of(first)
+      expect read_file_bytes("seen/{run + 1}") == file_of(collect(first, :scattered, u64(run)))
+    }
+  })
+}
+
+test "a heading's options make generate write the heap of its first round" with scenarios {
+  (given, shown) = each(
+    ("", ""),
+    ("--base 0x0100000000", ""),
+    ("--base 0x8", " --base 0x8"),
+    ("--base 0x00007F00C0DE0000", " --base 0x7f00c0de0000"),
+    ("--base 0xFFFFFFFF80000000", " --base 0xffffffff80000000"),
+  )
+
+  // The slip is in the second round of the 34th heap, which the first round moved to another base.
+  with_students(() => {
+    result = run_command("SLIP=68 exam --max-objects 1 --seeds 2 --rounds 2 {given} -- slip")
+    options = "--shape decoys --objects 1 --seed 2{shown}"
+    expect result.stdout.lines()[3] == "== roots changed: {options}, round 2"
+    expect run_command("generate again {options}") == CommandResult {}
+    expect read_file_bytes("again") == read_file_bytes("seen/67")
   })
 }
 
@@ -252,6 +286,8 @@ test "a wrong option, a missing collector or nowhere to work gives no verdict" w
     ("exam --rounds 101 -- good", "--rounds"),
     ("exam --timeout 0 -- good", "--timeout"),
     ("exam --timeout 86401 -- good", "--timeout"),
+    ("exam --base 0x0 -- good", "--base"),
+    ("exam --base 0x1004 -- good", "--base"),
     ("exam --keep work/other -- lazy", "work/other"),
     ("exam --", "COLLECTOR"),
     ("exam -- ./no-such-collector", "no-such-collector"),

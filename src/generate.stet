@@ -31,6 +31,12 @@ pub data Recipe {
 Shape is cli.Cli
 Recipe is cli.Cli { shape as "--shape", base as "--base ADDRESS" }
 
+// Returns the options that make `generate` write this heap.
+pub fn Recipe.options(self) -> Text {
+  options = "--shape {@shape.name} --objects {@objects} --seed {@seed}"
+  if @base == default_base { options } else { "{options} --base {@base}" }
+}
+
 // The base is so high that a heap of this many bytes wouldn't be a valid image.
 pub data NoRoom { base: Base, size: u32 }
 

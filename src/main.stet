@@ -3,6 +3,7 @@ import cli
 import io
 import sockets
 import system
+import ./base { Base, default_base }
 import ./exam { Exam }
 import ./generate { Recipe }
 import ./heap { Heap }
@@ -35,6 +36,7 @@ data CheckOptions {
 data ExamOptions {
   max_objects: generate.ObjectCount = 100_000,  // use no heap with more than N objects
   seeds: syllabus.SeedCount = 3,                // how many heaps of each size and shape
+  base: Base = default_base,                    // where each heap starts
   rounds: exam.RoundCount = 1,                  // collect each heap N times over
   timeout: Seconds = 10,                        // allow each round N seconds
   keep: cli.File?,                              // save the images for each report in this folder
@@ -43,7 +45,7 @@ data ExamOptions {
 type Seconds = Int where 1 <= it <= 86_400
 
 Command is cli.Cli
-ExamOptions is cli.Cli { keep as "--keep DIR" }
+ExamOptions is cli.Cli { base as "--base ADDRESS", keep as "--keep DIR" }
 CheckOptions is cli.Cli { order as "--order" }
 
 // A reason that the command couldn't do its job, as opposed to a verdict.
@@ -155,7 +157,7 @@ fn examine(program: Str, arguments: cli.Rest, options: ExamOptions, checks: Chec
   claim if succeeds and result == 0 {
     any exam.Exam.sit(sat, listed) returned scored {
       scored.is_pass()
-        and listed == syllabus.recipes(options.max_objects, options.seeds)
+        and listed == syllabus.recipes(options.max_objects, options.seeds, options.base)
         and sat.rounds == options.rounds
         and sat.collector.timeout == Duration.from_seconds(options.timeout)
         and sat.required.same_size == checks.same_size
@@ -175,7 +177,7 @@ fn examine(program: Str, arguments: cli.Rest, options: ExamOptions, checks: Chec
 
   // The collector has a group of its own, which Ctrl-C doesn't reach. The grace period is for
   // cleaning up after the largest heap, whose diagnosis can't be interrupted.
-  recipes = syllabus.recipes(options.max_objects, options.seeds)
+  recipes = syllabus.recipes(options.max_objects, options.seeds, options.base)
   (score, received) = sockets.until_signal([:int, :term, :hup, :quit], 2m, () => paper.sit(recipes))
   if received is some(signal) { Signals.exit_with_signal(signal) }
 

@@ -56,8 +56,7 @@ pub fn Score.write<E>(self, print: fn(Str) fails E) {
 
   for mistake, entry in @mistakes {
     Example { recipe, round, report } = entry.example
-    options = "--shape {recipe.shape.name} --objects {recipe.objects} --seed {recipe.seed}"
-    print("\n== {mistake.title()}: {options}, round {round}")
+    print("\n== {mistake.title()}: {recipe.options()}, round {round}")
     for line in report { print(line) }
   }
 }

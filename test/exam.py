@@ -66,6 +66,17 @@ FAIL: 11 of 20 heaps passed
 """ + report)
 expect(check("kept/1-before.img", "kept/1-after.img"), report)
 
+# At another base, it shows in the first.
+expect(exam("--max-objects 1 --seeds 1 --base 0x00007F0000000000", *SWEEP, "fixed-base"), """\
+FAIL: 11 of 20 heaps passed
+  wrong reference (9)
+
+== wrong reference: --shape mixed --objects 1 --seed 1 --base 0x7f0000000000, round 1
+""" + report.replace("0x300000008", "0x7f0100000008"))
+
+high = "--max-objects 10 --seeds 1 --rounds 2 --base 0x8000000000000000 --order unmoved"
+expect(exam(high, *SWEEP, "none"), "PASS: 50 of 50 heaps passed\n")
+
 cheat = """
 [ -f empty ] || cp "$1" empty
 cp -f empty "$1"
