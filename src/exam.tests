@@ -68,6 +68,10 @@ fn vandalize(before: Path, after: Path, folder: Path, run: Int) {
 
 fn file_of(contents: Image) -> List<u8> { image.encode(contents) else panic("the image is small") }
 
+fn names_in(folder: Path) -> List<Text> {
+  main_host().run_function(() => io.list_names(folder) catch _ { panic("the folder is there") })
+}
+
 fn with_students(scene: fn()) {
   scenarios.run(
     tool.main,
@@ -77,7 +81,7 @@ fn with_students(scene: fn()) {
     other_programs: name => student(name) catch _ { panic("a student's own files work") },
     () => {
       scene()
-      expect main_host().run_function(() => io.list_names("work") catch _ { [] }) == ["other"]
+      expect names_in("work") == ["other"]
     },
   )
 }
@@ -130,6 +134,27 @@ test "a heading's options make generate write the heap of its first round" with 
     expect result.stdout.lines()[3] == "== roots changed: {options}, round 2"
     expect run_command("generate again {options}") == CommandResult {}
     expect read_file_bytes("again") == read_file_bytes("seen/67")
+  })
+}
+
+test "an exam does nothing if its base is too high for even one of its heaps" with scenarios {
+  sizes = syllabus.recipes(10, 2, default_base)
+    .map(recipe => generate.heap(recipe.shape, recipe.objects, recipe.seed).bytes.size)
+
+  largest = sizes.max() else panic("an exam has heaps")
+  expect sizes.count(size => size == largest) == 1 and sizes.last() != largest
+  highest = 0xFFFF_FFFF_FFFF_FFF8 - u64(largest)
+  with_students(() => {
+    small = "exam --max-objects 10 --seeds 2 --keep kept"
+    names_before = names_in(".")
+    too_high = image.hex(highest + 8)
+    expect run_command("{small} --base {too_high} -- good") == CommandResult {
+      exit_code: 2,
+      stderr: "heapjudge: --base {too_high} is too high: a heap of {largest} bytes has to end below 2^64\n",
+    }
+
+    expect names_in(".") == names_before
+    expect run_command("{small} --base {image.hex(highest)} -- good") == passes(100)
   })
 }
 

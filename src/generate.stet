@@ -76,6 +76,11 @@ pub fn heap(shape: Shape, count: ObjectCount, seed: u64, base: Base = default_ba
   image
 }
 
+// Fails as `heap` would. Only a base in the top 4 GiB needs the heap to be made, to learn its size.
+pub fn Recipe.check_room(self) {
+  if not @base.has_room_for(image.max_heap_size) { _ = heap(@shape, @objects, @seed, @base) }
+}
+
 // Adds `count` nodes, and returns some from which all the others can be reached.
 fn Plan.add_structures(edit self, shape: Shape, count: Size, edit rng: Rng) -> List<u32> {
   parts = if structures.has(shape) { [shape] } else { structures }

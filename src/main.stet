@@ -175,9 +175,13 @@ fn examine(program: Str, arguments: cli.Rest, options: ExamOptions, checks: Chec
     kept: options.keep?.path(),
   }
 
+  // A base that's too high for any one heap is a wrong option, so nothing may run until that's
+  // known. The last heaps are the likeliest to show it.
+  recipes = syllabus.recipes(options.max_objects, options.seeds, options.base)
+  for recipe in reverse recipes { recipe.check_room() }
+
   // The collector has a group of its own, which Ctrl-C doesn't reach. The grace period is for
   // cleaning up after the largest heap, whose diagnosis can't be interrupted.
-  recipes = syllabus.recipes(options.max_objects, options.seeds, options.base)
   (score, received) = sockets.until_signal([:int, :term, :hup, :quit], 2m, () => paper.sit(recipes))
   if received is some(signal) { Signals.exit_with_signal(signal) }
 
