@@ -38,7 +38,7 @@ One heap is a weak test, so an exam runs a collector on many. `cp` will do as on
 
 ## Commands
 
-`generate OUT` writes an exercise. It takes `--objects N` (100 by default, and at most 30 million, so that it fits the format), `--seed N` and `--shape`. A third of the objects are garbage, except in the last two shapes.
+`generate OUT` writes an exercise. It takes `--objects N` (100 by default, and at most 30 million, so that it fits the format), `--seed N`, `--shape` and `--base ADDRESS`. A third of the objects are garbage, except in the last two shapes.
 
 | Shape | What's awkward |
 |-|-|
@@ -52,6 +52,8 @@ One heap is a weak test, so an exam runs a collector on many. `cp` will do as on
 | `tangle` | random references |
 | `dead` | nothing is live |
 | `full` | everything is live, and no byte is free |
+
+`--base ADDRESS` is where the heap's first byte goes, and is 0x100000000 by default. Another base catches a collector that has that address written into it. ADDRESS is `0x` and 1 to 16 hex digits, in upper or lower case, and has to be a nonzero multiple of 8. Roots, references and decoys that hold an address move with their objects, and nothing else in the heap changes. A heap has to end below 2^64, so a base that's too high for it is a wrong option too. For a wrong option, `generate` exits with 2 and writes nothing.
 
 `check BEFORE AFTER` exits with 0 for a pass and 1 for a failure, which includes an AFTER that isn't an image. It exits with 2 if there's no verdict, because of a wrong option, a file that can't be read, an unsound BEFORE or a report that can't be written. Any other code, as for a closed pipe or a heap that's too large for memory, isn't a verdict either.
 - `--same-size` fails a returned heap that's smaller or larger than the one from before. Its base may differ.
@@ -74,6 +76,7 @@ An object is misaligned if a root or a survivor's field that should lead to it h
 |-|-|-|-|
 | `--max-objects N` | 0 to 30,000,000 | 100,000 | The heaps have 0, 1, 2, 3, 10, 100 and further powers of ten objects, up to N. |
 | `--seeds N` | 1 to 1,000 | 3 | For each count, from the smallest up, each shape above is tried with the seeds 1 to N. |
+| `--base ADDRESS` | as for `generate` | 0x100000000 | Each heap is generated at ADDRESS. If that's too high for any one of them, nothing is run. To find out, an exam in the top 4 GiB first generates all of its heaps. |
 | `--rounds N` | 1 to 100 | 1 | An image that passes is the next round's BEFORE, and a heap has to pass N rounds. |
 | `--timeout N` | 1 to 86,400 | 10 | A round may take N seconds. |
 | `--keep DIR` | | | Saves the images for each report, as `1-before.img`, `1-after.img`, `2-before.img` and so on, in place of any files with those names. If no ordinary file came back, there's no after image. |
@@ -87,7 +90,7 @@ A heap that fails counts under the first of these mistakes that fits:
 - `roots changed`, if their number did.
 - The first fault that `check` names.
 
-Each mistake is reported once, on its first heap, with the options that make `generate` write that heap. The exit code is 0 if every heap passed, and 1 if not. It's 2, with no verdict, for a wrong option, a collector that can't be started or a file that can't be written.
+Each mistake is reported once, on its first heap, with the options that make `generate` write that heap. They include `--base` unless it's the default. The exit code is 0 if every heap passed, and 1 if not. It's 2, with no verdict, for a wrong option, a collector that can't be started or a file that can't be written.
 
 ## Reading a path
 
@@ -133,9 +136,11 @@ A collection that fails for its size, padding or order does break that rule, and
 - The objects, data, roots and references that are judged are the ones in the file's bytes. If any choice of objects gives each byte one owner, those are the objects that are found.
 - An image is accepted as an exercise if, and only if, each byte has one owner, nothing is marked, and each root and reference is null or an object's address.
 
-**Proved of an exam.** If it exits with 0, then for each count, shape and seed that its options ask for, it played the number of rounds asked for, starting from the generator's heap and going on from each one that came back. In each of them:
+**Proved of an exam.** If it exits with 0, then for each count, shape and seed that its options ask for, it played the number of rounds asked for, starting from the generator's heap at the base that was asked for, and going on from each one that came back. In each of them:
 - That round's heap was saved as BEFORE, in the format above, and the collector was then run, and exited with 0.
 - A file that was read in that round holds an image that passes against that heap, with the requirements that were given.
+
+**Proved of the generator.** A heap starts at the base that it's given. That it ends below 2^64 is checked on every call.
 
 Decoding a file, finding its objects, checking the exercise and reaching the verdict are also proved to end, and not to crash, unless memory runs out. The proofs go by the definitions in src/layout.stet, src/liveness.stet and src/traversal.stet, and by `image.holds` and `judge.is_solution`. They stop at the verdict, and say nothing about what's printed.
 
@@ -144,7 +149,9 @@ Decoding a file, finding its objects, checking the exercise and reaching the ver
 - Getting a file into memory, which stops at the size that its preamble gives.
 - The rest of an exam: the collector's command line, the time limit, that the file that's read is AFTER, that a correct collector passes, the order of the heaps, which mistake is counted, `--keep` and cleaning up.
 - That a collector that crashes, hangs, prints endlessly or damages its files gets a verdict. As with `check`, there's none for an image that's as long as its counts say, and too large for memory.
-- The command line, the generator, `show`, and the words and numbers in a report, including which stretches of padding it lists.
+- That a base changes nothing in a heap but its addresses, that only a base that's too high is refused for lack of room, and that an exam then runs nothing.
+- That the options in a report's heading make `generate` write the heap of its first round.
+- The command line, the rest of the generator, `show`, and the words and numbers in a report, including which stretches of padding it lists.
 - That every failure has a finding, that paths are shortest, and that a diagnosis doesn't crash.
 - That a collector whose only mistake is to misalign objects is told so, and nothing else.
 - The diagnoses. They're informed guesses, made after the verdict. One mistake can be named as another in these cases:
