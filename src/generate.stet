@@ -50,7 +50,9 @@ type Plan { nodes: List<Node> = [], links: List<u32?> = [], roots: List<u32?> = 
 
 pub fn heap(shape: Shape, count: ObjectCount, seed: u64, base: Base = default_base) -> Image {
   // It starts where it was asked to, and no address in it wraps around.
-  claim if succeeds { result.base == base.address and result.base + result.bytes.size < 1 << 64 }
+  claim if succeeds {
+    result.base == base.address and result.base + result.bytes.size < 1 << 64
+  }
 
   var rng = random.new(seed), plan = Plan {}
   live_count = match shape {
